@@ -1,0 +1,4 @@
+# fieldrules
+
+Checks rules between a record's fields with three-valued logic, so that one bad entry doesn't cause
+a cascade of complaints.
