@@ -1,0 +1,47 @@
+// Reads what was entered in a field as blank, unknown or a known value.
+
+part of fieldrules
+
+import decimal
+import time
+import unicode
+
+// What a field holds. An entry that doesn't fit its field's kind is invalid.
+pub type Kind = text | choice(List<Text>) | integer | decimal(places: decimal.Places) | date
+
+type Entry = blank | unknown | known(Value)
+
+// A date is held as its day number, so that it can be added and compared like any other number.
+type Value = text(Text) | number(Number)
+
+// An exact number. The fraction has the number's sign, and counts parts of `one`.
+type Number { whole: Int, fraction: Fraction = 0 }
+
+const max_places = 18
+const one = 1_000_000_000_000_000_000
+
+type Fraction = Int where -one < it < one
+
+fn Number.from_units(units: Int, places: decimal.Places) -> Number {
+  scale = 10.pow(places)
+  Number { whole: units / scale, fraction: units % scale * 10.pow(max_places - places) }
+}
+
+fn Kind.read(self, input: Str) -> Entry {
+  trimmed = unicode.trim(input)
+  if trimmed.is_empty() { return :blank }
+
+  // Free text keeps its spaces, or a password would match a confirmation that differs from it.
+  value = @parse(if self is :text { input } else { trimmed }) else return :unknown
+  :known(value)
+}
+
+fn Kind.parse(self, input: Str) -> Value? {
+  match self {
+    :text => :text(input)
+    :choice(options) => if options.any(option => option == input) { :text(input) } else { none }
+    :integer => :number(Number { whole: try input.to_int() })
+    :decimal(places) => :number(Number.from_units(try decimal.read_entered(input, places), places))
+    :date => :number(Number { whole: (try time.Date.parse(input)).day_number() })
+  }
+}

@@ -1,0 +1,35 @@
+fn known_number(whole: Int, fraction: Fraction = 0) -> Entry {
+  :known(:number(Number { whole, fraction }))
+}
+
+test "nothing but spaces is blank, whatever the kind" (kind: Kind) {
+  expect ["", " ", "\t\n", "\u{a0}"].all(input => kind.read(input) == :blank)
+}
+
+test "free text is kept as it was entered" {
+  expect Kind.text.read(" open sesame ") == :known(:text(" open sesame "))
+}
+
+test "a choice has to be one of its options" {
+  size = Kind.choice(["small", "large"])
+  expect size.read(" large ") == :known(:text("large"))
+  expect size.read(each("Large", "medium")) == :unknown
+}
+
+test "an integer is whole, and fits in an Int" {
+  expect Kind.integer.read(" -12 ") == known_number(-12)
+  expect Kind.integer.read(each("1.5", "1,000", "ten", "9223372036854775808")) == :unknown
+}
+
+test "a decimal is exact, and is never rounded" {
+  price = Kind.decimal(2)
+  expect price.read("12.5") == known_number(12, one / 2)
+  expect price.read("-0.25") == known_number(0, -one / 4)
+  expect Kind.decimal(18).read("0.000000000000000001") == known_number(0, 1)
+  expect price.read(each("1.005", "60.000", "1,50", "NaN", "1e999")) == :unknown
+}
+
+test "a date has to exist" {
+  expect Kind.date.read("1970-01-31") == known_number(30)
+  expect Kind.date.read(each("2027-02-29", "2027-13-01", "1/3/27")) == :unknown
+}
