@@ -3,4 +3,4 @@
 
 pub module
 
-part parts/entries
+part parts/entries, parts/conditions

@@ -11,6 +11,9 @@ pub type Kind = text | choice(List<Text>) | integer | decimal(places: decimal.Pl
 
 type Entry = blank | unknown | known(Value)
 
+// A record's entries, by the names of their fields.
+type Entries = Map<Text, Entry>
+
 // A date is held as its day number, so that it can be added and compared like any other number.
 type Value = text(Text) | number(Number)
 
@@ -45,3 +48,5 @@ fn Kind.parse(self, input: Str) -> Value? {
     :date => :number(Number { whole: (try time.Date.parse(input)).day_number() })
   }
 }
+
+fn entry_of(entries: Entries, name: Str) -> Entry { entries.get(name) else :blank }

@@ -1,0 +1,65 @@
+// Statements about a record, which are true, false or unknown as in Kleene's logic.
+
+part of fieldrules
+
+pub type Condition =
+  | filled(Text)
+  | negated(Condition)
+  // At least this many of the conditions are true.
+  | at_least(Int, List<Condition>)
+
+type Truth = yes | no | unknown
+
+pub fn filled(name: Str) -> Condition { :filled(name) }
+
+pub fn blank(name: Str) -> Condition { :negated(:filled(name)) }
+
+pub fn all_of(take conditions: List<Condition>) -> Condition {
+  :at_least(conditions.size, conditions)
+}
+
+pub fn any_of(take conditions: List<Condition>) -> Condition { :at_least(1, conditions) }
+
+table opposite(truth: Truth) -> Truth {
+  :yes     => :no
+  :no      => :yes
+  :unknown => :unknown
+}
+
+fn Condition.truth(self, entries: Entries) -> Truth {
+  match self {
+    :filled(name) => match entry_of(entries, name) {
+      :known(_) => :yes
+      :blank => :no
+      // An invalid entry might be corrected by clearing it, so it can't count as filled.
+      :unknown => :unknown
+    }
+    :negated(inner) => opposite(inner.truth(entries))
+    :at_least(needed, conditions) => {
+      var certain = 0, possible = 0
+      for condition in conditions {
+        truth = condition.truth(entries)
+        if truth is :yes { certain += 1 }
+        if truth is not :no { possible += 1 }
+      }
+
+      if certain >= needed { :yes } else if possible < needed { :no } else { :unknown }
+    }
+  }
+}
+
+// Returns the fields that give the condition its truth, perhaps with repeats. If it's true or
+// false, they're enough to decide it. If it's unknown, they're the unknown fields that it waits
+// for.
+fn Condition.grounds(self, entries: Entries) -> List<Text> {
+  match self {
+    :filled(name) => [name]
+    :negated(inner) => inner.grounds(entries)
+    :at_least(_, conditions) => {
+      truth = @truth(entries)
+      conditions.flat_map(condition => {
+        if condition.truth(entries) == truth { condition.grounds(entries) } else { [] }
+      })
+    }
+  }
+}
