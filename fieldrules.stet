@@ -3,4 +3,4 @@
 
 pub module
 
-part parts/entries, parts/conditions
+part parts/entries, parts/conditions, parts/rules

@@ -1,0 +1,52 @@
+// The rules that a user can declare, and how one gets its verdict.
+
+part of fieldrules
+
+// Every rule is held as the condition that breaks it.
+pub type Rule { violation: Condition }
+
+pub type Verdict =
+  | passed
+  // These fields, as they stand, break the rule whatever the others hold.
+  | failed(fields: List<Text>)
+  // The rule can't be decided until one or more of these invalid fields are corrected.
+  | undecided(fields: List<Text>)
+
+// The condition must not be true.
+pub fn Rule.excluding(take condition: Condition) -> Rule { Rule { violation: condition } }
+
+pub fn Rule.required(name: Str) -> Rule { Rule.excluding(blank(name)) }
+
+pub fn Rule.forbidden(name: Str) -> Rule { Rule.excluding(filled(name)) }
+
+pub fn Rule.at_least_one(group: [Str]) -> Rule { Rule.excluding(:negated(filled_count(1, group))) }
+
+pub fn Rule.at_most_one(group: [Str]) -> Rule { Rule.excluding(filled_count(2, group)) }
+
+pub fn Rule.exactly_one(group: [Str]) -> Rule {
+  Rule.excluding(any_of([:negated(filled_count(1, group)), filled_count(2, group)]))
+}
+
+pub fn Rule.all_or_none(group: [Str]) -> Rule {
+  Rule.excluding(all_of([any_of(group.map(filled)), any_of(group.map(blank))]))
+}
+
+// Applies the rule only if the condition is true. Otherwise it passes.
+pub fn Rule.when(take self, take condition: Condition) -> Rule {
+  Rule.excluding(all_of([condition, @violation]))
+}
+
+// A field that's listed twice counts once, or it would conflict with itself.
+fn filled_count(needed: Int, group: [Str]) -> Condition {
+  :at_least(needed, without_repeats(group.map(name => Text(name))).map(name => filled(name)))
+}
+
+fn Rule.verdict(self, entries: Entries) -> Verdict {
+  match @violation.truth(entries) {
+    :no => :passed
+    :yes => :failed(without_repeats(@violation.grounds(entries)))
+    :unknown => :undecided(without_repeats(@violation.grounds(entries)))
+  }
+}
+
+fn without_repeats(names: [Text]) -> List<Text> { Set.of(names).keys() }
