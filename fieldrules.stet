@@ -3,4 +3,59 @@
 
 pub module
 
-part parts/entries, parts/conditions, parts/rules
+part parts/entries, parts/conditions, parts/rules, parts/mistakes
+
+// A record's fields and the rules between them. Build it once, and check many records with it.
+pub type RuleSet { kinds: Map<Text, Kind>, rules: Map<Text, Rule> }
+
+pub data Report {
+  // The fields that were treated as unknown. Each needs one complaint of its own.
+  invalid: List<Text>,
+  // Each rule's verdict by its name, in the order that the rules were declared.
+  verdicts: Map<Text, Verdict>,
+}
+
+// Takes the name and kind of each field, and the name of each rule with the rule itself.
+pub fn RuleSet.new(fields: [(Str, Kind)], rules: [(Str, Rule)]) -> RuleSet fails DeclarationError {
+  var kinds = Map<Text, Kind>(), nothing_known = Entries()
+  for (name, kind) in fields {
+    if kinds.has(name) { fail DeclarationError { name, mistake: :duplicate_field } }
+    kinds[name] = kind
+    nothing_known[name] = :unknown
+  }
+
+  var named_rules = Map<Text, Rule>()
+  for (name, rule) in rules {
+    if named_rules.has(name) { fail DeclarationError { name, mistake: :duplicate_rule } }
+    if rule.mistake(kinds, nothing_known) is some(mistake) {
+      fail DeclarationError { name, mistake }
+    }
+
+    named_rules[name] = rule
+  }
+
+  RuleSet { kinds, rules: named_rules }
+}
+
+// Gives every rule a verdict. The record has the text that was entered in each field, and a field
+// that it leaves out is blank. `rejected` names the fields that the caller's own checks have found
+// invalid, such as a malformed email address, so that those are unknown too.
+pub fn RuleSet.check(self, record: Map<Text, Text>, rejected: [Str] = []) -> Report {
+  entries = @read(record, rejected)
+  var verdicts = Map<Text, Verdict>()
+  for name, rule in @rules { verdicts[name] = rule.verdict(entries) }
+
+  Report { invalid: entries.keys().filter(name => entry_of(entries, name) is :unknown), verdicts }
+}
+
+// Returns true if no entry is invalid and every rule passed.
+pub fn Report.is_valid(self) -> Bool {
+  @invalid.is_empty() and @verdicts.all((_, verdict) => verdict is :passed)
+}
+
+fn RuleSet.read(self, record: Map<Text, Text>, rejected: [Str]) -> Entries {
+  var entries = Entries()
+  for name, kind in @kinds { entries[name] = kind.read(record.get(name) else "") }
+  for name in rejected { entries[name] = :unknown }
+  entries
+}

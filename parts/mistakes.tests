@@ -1,0 +1,36 @@
+const fields: [(Str, Kind)] = [("note", :text), ("start", :date)]
+
+fn mistake_in(rule: Rule) -> Mistake? {
+  _ = RuleSet.new(fields, [("rule", rule)]) catch e { return e.mistake }
+  none
+}
+
+test "names can't be used twice" {
+  expect RuleSet.new([("a", :text), ("a", :date)], []) fails DeclarationError {
+    name: "a",
+    mistake: :duplicate_field,
+  }
+
+  expect RuleSet.new(fields, [
+    ("r", Rule.required("note")),
+    ("r", Rule.required("start")),
+  ]) fails DeclarationError { name: "r", mistake: :duplicate_rule }
+}
+
+test "a misspelled field is found wherever it is" {
+  expect mistake_in(Rule.required("strat")) == :no_such_field("strat")
+  expect mistake_in(Rule.exactly_one(["note", "strat"])) == :no_such_field("strat")
+  expect mistake_in(Rule.required("note").when(blank("strat"))) == :no_such_field("strat")
+}
+
+test "a rule that fails without looking at a field is refused" {
+  expect mistake_in(Rule.exactly_one([])) == :always_fails
+  expect mistake_in(Rule.excluding(:at_least(0, [filled("note")]))) == :always_fails
+  expect mistake_in(Rule.at_most_one([])) is none
+  expect mistake_in(Rule.exactly_one(["note"])) is none
+}
+
+test "the message names the rule and the field" {
+  error = DeclarationError { name: "order", mistake: :no_such_field("strat") }
+  expect "{error}" == "rule 'order' uses the field 'strat', which isn't declared"
+}
