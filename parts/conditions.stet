@@ -4,6 +4,7 @@ part of fieldrules
 
 pub type Condition =
   | filled(Text)
+  | comparison(Comparison)
   | negated(Condition)
   // At least this many of the conditions are true.
   | at_least(Int, List<Condition>)
@@ -13,6 +14,14 @@ type Truth = yes | no | unknown
 pub fn filled(name: Str) -> Condition { :filled(name) }
 
 pub fn blank(name: Str) -> Condition { :negated(:filled(name)) }
+
+// True if all of its fields are filled and the relation holds. A blank field makes it false.
+pub fn compare(take left: Term, relation: Relation, right: Term) -> Condition {
+  :comparison(Comparison { summands: left.minus(right).summands, relation })
+}
+
+// True if the field, which holds text or a choice, has this value.
+pub fn equals(name: Str, value: Str) -> Condition { compare(field(name), :equal, text(value)) }
 
 pub fn all_of(take conditions: List<Condition>) -> Condition {
   :at_least(conditions.size, conditions)
@@ -34,6 +43,7 @@ fn Condition.truth(self, entries: Entries) -> Truth {
       // An invalid entry might be corrected by clearing it, so it can't count as filled.
       :unknown => :unknown
     }
+    :comparison(comparison) => comparison.truth(entries)
     :negated(inner) => opposite(inner.truth(entries))
     :at_least(needed, conditions) => {
       var certain = 0, possible = 0
@@ -54,6 +64,7 @@ fn Condition.truth(self, entries: Entries) -> Truth {
 fn Condition.grounds(self, entries: Entries) -> List<Text> {
   match self {
     :filled(name) => [name]
+    :comparison(comparison) => comparison.grounds(entries)
     :negated(inner) => inner.grounds(entries)
     :at_least(_, conditions) => {
       truth = @truth(entries)

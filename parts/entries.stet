@@ -30,6 +30,8 @@ fn Number.from_units(units: Int, places: decimal.Places) -> Number {
   Number { whole: units / scale, fraction: units % scale * 10.pow(max_places - places) }
 }
 
+fn Number.from_date(day: time.Date) -> Number { Number { whole: day.day_number() } }
+
 fn Kind.read(self, input: Str) -> Entry {
   trimmed = unicode.trim(input)
   if trimmed.is_empty() { return :blank }
@@ -45,7 +47,7 @@ fn Kind.parse(self, input: Str) -> Value? {
     :choice(options) => if options.any(option => option == input) { :text(input) } else { none }
     :integer => :number(Number { whole: try input.to_int() })
     :decimal(places) => :number(Number.from_units(try decimal.read_entered(input, places), places))
-    :date => :number(Number { whole: (try time.Date.parse(input)).day_number() })
+    :date => :number(Number.from_date(try time.Date.parse(input)))
   }
 }
 

@@ -10,6 +10,10 @@ pub type Mistake =
   | duplicate_rule
   // A misspelled field would otherwise always be blank.
   | no_such_field(Text)
+  // The sides measure different things, as a date and a number do, or text is ordered or added.
+  | incomparable
+  // The field can never hold the text that it's compared with, such as a misspelled option.
+  | impossible_value(field: Text, value: Text)
   // The rule fails without looking at any field, as `exactly_one([])` does.
   | always_fails
 
@@ -19,6 +23,9 @@ pub DeclarationError is Shown {
       :duplicate_field => "two fields are named '{@name}'"
       :duplicate_rule => "two rules are named '{@name}'"
       :no_such_field(missing) => "rule '{@name}' uses the field '{missing}', which isn't declared"
+      :incomparable => "rule '{@name}' compares things that can't be compared"
+      :impossible_value(name, value) =>
+        "rule '{@name}' tests '{name}' for '{value}', which it can't hold"
       :always_fails => "rule '{@name}' fails whatever the record holds"
     }
   }
@@ -33,6 +40,7 @@ fn Rule.mistake(self, kinds: Map<Text, Kind>, nothing_known: Entries) -> Mistake
 fn Condition.mistake(self, kinds: Map<Text, Kind>) -> Mistake? {
   match self {
     :filled(name) => if kinds.has(name) { none } else { :no_such_field(name) }
+    :comparison(comparison) => comparison.mistake(kinds)
     :negated(inner) => inner.mistake(kinds)
     :at_least(_, conditions) => {
       for condition in conditions {
@@ -41,5 +49,47 @@ fn Condition.mistake(self, kinds: Map<Text, Kind>) -> Mistake? {
 
       none
     }
+  }
+}
+
+fn Comparison.mistake(self, kinds: Map<Text, Kind>) -> Mistake? {
+  // For each scale, how many more of its values are added than subtracted.
+  var balances = Map<Scale, Int>()
+  for summand in @summands {
+    scale = match summand.operand {
+      :field(name) => (kinds.get(name) else return :no_such_field(name)).scale()
+      :constant(_, scale) => scale
+    }
+
+    balances.get_or_insert(scale, 0) += if summand.is_subtracted { -1 } else { 1 }
+  }
+
+  // Dates have to cancel out, as in `end - start <= 30` or `start + 30 >= end`.
+  if balances.any((scale, balance) => scale is not :number and balance != 0) {
+    return :incomparable
+  }
+
+  if not balances.has(:text) { return none }
+
+  [left, right] = @summands else return :incomparable
+  if @relation is not :equal | :not_equal { return :incomparable }
+
+  match (left.operand, right.operand) {
+    (:field(name), :constant(:text(value), _)) | (:constant(:text(value), _), :field(name)) => {
+      if kinds[name].read(value) == :known(:text(value)) {
+        none
+      } else {
+        :impossible_value(name, value)
+      }
+    }
+    else => none
+  }
+}
+
+fn Kind.scale(self) -> Scale {
+  match self {
+    :text | :choice(_) => :text
+    :integer | :decimal(_) => :number
+    :date => :date
   }
 }

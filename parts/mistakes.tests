@@ -1,4 +1,8 @@
-const fields: [(Str, Kind)] = [("note", :text), ("start", :date)]
+const fields: [(Str, Kind)] = [
+  ("note", :text),
+  ("size", :choice(["small", "large"])),
+  ("start", :date),
+]
 
 fn mistake_in(rule: Rule) -> Mistake? {
   _ = RuleSet.new(fields, [("rule", rule)]) catch e { return e.mistake }
@@ -33,4 +37,28 @@ test "a rule that fails without looking at a field is refused" {
 test "the message names the rule and the field" {
   error = DeclarationError { name: "order", mistake: :no_such_field("strat") }
   expect "{error}" == "rule 'order' uses the field 'strat', which isn't declared"
+}
+
+test "the sides of a comparison have to measure the same thing" {
+  start = field("start")
+  expect mistake_in(Rule.precedes("start", "strat")) == :no_such_field("strat")
+  expect mistake_in(Rule.compare(start, :less, number(3))) == :incomparable
+  expect mistake_in(Rule.compare(start.plus(start), :less, start)) == :incomparable
+  expect mistake_in(Rule.compare(start, :equal, field("note"))) == :incomparable
+  expect mistake_in(Rule.compare(start.plus(number(3)), :less, start)) is none
+  expect mistake_in(Rule.compare(number(2), :less, number(1))) == :always_fails
+}
+
+test "text can only be tested for equality" {
+  note = field("note")
+  expect mistake_in(Rule.precedes("note", "size")) == :incomparable
+  expect mistake_in(Rule.compare(note.plus(number(1)), :equal, note)) == :incomparable
+  expect mistake_in(Rule.compare(note.minus(note), :equal, number(0))) == :incomparable
+  expect mistake_in(Rule.compare(note, :not_equal, field("size"))) is none
+}
+
+test "a field isn't tested for text that it can't hold" {
+  expect mistake_in(Rule.excluding(equals("size", "large"))) is none
+  expect mistake_in(Rule.excluding(equals("size", "lrage"))) == :impossible_value("size", "lrage")
+  expect mistake_in(Rule.compare(text(""), :equal, field("note"))) == :impossible_value("note", "")
 }

@@ -15,6 +15,16 @@ pub type Verdict =
 // The condition must not be true.
 pub fn Rule.excluding(take condition: Condition) -> Rule { Rule { violation: condition } }
 
+// The relation must hold, unless one of its fields is blank. To insist on a field, use `required`.
+pub fn Rule.compare(take left: Term, relation: Relation, right: Term) -> Rule {
+  Rule.excluding(compare(left, complement(relation), right))
+}
+
+// The first must be strictly before the second, unless one is blank.
+pub fn Rule.precedes(first: Str, second: Str) -> Rule {
+  Rule.compare(field(first), :less, field(second))
+}
+
 pub fn Rule.required(name: Str) -> Rule { Rule.excluding(blank(name)) }
 
 pub fn Rule.forbidden(name: Str) -> Rule { Rule.excluding(filled(name)) }

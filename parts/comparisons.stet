@@ -1,0 +1,121 @@
+// Sums of fields and constants, and comparisons between them.
+
+part of fieldrules
+
+import time
+
+// One side of a comparison: a field, a constant, or several that are added and subtracted.
+pub type Term { summands: List<Summand> }
+
+type Summand { operand: Operand, is_subtracted: Bool = false }
+type Operand = field(Text) | constant(Value, Scale)
+
+// What a value measures, which determines what it can be compared with.
+type Scale = text | number | date
+
+pub type Relation = less | at_most | equal | not_equal | at_least | greater
+
+// The summands are the left side minus the right, and their total has this relation to zero. Text
+// can't be added, so a comparison of text has exactly two.
+pub type Comparison { summands: List<Summand>, relation: Relation }
+
+pub fn field(name: Str) -> Term { Term.single(:field(name)) }
+
+pub fn text(value: Str) -> Term { Term.single(:constant(:text(value), :text)) }
+
+// Beside a date, this is a number of days.
+pub fn number(value: Int) -> Term {
+  Term.single(:constant(:number(Number { whole: value }), :number))
+}
+
+pub fn amount<D: Decimal>(value: D) -> Term {
+  Term.single(:constant(:number(Number.from_units(value.units, D.places)), :number))
+}
+
+pub fn date(value: time.Date) -> Term {
+  Term.single(:constant(:number(Number.from_date(value)), :date))
+}
+
+pub fn Term.plus(take self, take other: Term) -> Term {
+  Term { summands: @summands + other.summands }
+}
+
+pub fn Term.minus(take self, other: Term) -> Term {
+  @plus(Term {
+    summands: other.summands.map(each => Summand { ..each, is_subtracted: not each.is_subtracted }),
+  })
+}
+
+fn Term.single(take operand: Operand) -> Term { Term { summands: [Summand { operand }] } }
+
+fn Relation.holds(self, sign: Int) -> Bool {
+  match self {
+    :less => sign < 0
+    :at_most => sign <= 0
+    :equal => sign == 0
+    :not_equal => sign != 0
+    :at_least => sign >= 0
+    :greater => sign > 0
+  }
+}
+
+table complement(relation: Relation) -> Relation {
+  :less      => :at_least
+  :at_most   => :greater
+  :equal     => :not_equal
+  :not_equal => :equal
+  :at_least  => :less
+  :greater   => :at_most
+}
+
+fn Operand.entry(self, entries: Entries) -> Entry {
+  match self {
+    :field(name) => entry_of(entries, name)
+    :constant(value, _) => :known(value)
+  }
+}
+
+// A blank field makes a comparison false whatever the others hold, so it outranks an unknown one.
+fn Comparison.truth(self, entries: Entries) -> Truth {
+  operands = @summands.map(summand => summand.operand.entry(entries))
+  if operands.has(:blank) { return :no }
+  if operands.has(:unknown) { return :unknown }
+
+  holds = if operands is [:known(:text(left)), :known(:text(right))] {
+    (left == right) == (@relation is :equal)
+  } else {
+    @relation.holds(@sign_of_total(operands))
+  }
+
+  if holds { :yes } else { :no }
+}
+
+fn Comparison.grounds(self, entries: Entries) -> List<Text> {
+  names = @field_names()
+  blanks = names.filter(name => entry_of(entries, name) is :blank)
+  unknowns = names.filter(name => entry_of(entries, name) is :unknown)
+  if not blanks.is_empty() { blanks } else if not unknowns.is_empty() { unknowns } else { names }
+}
+
+fn Comparison.field_names(self) -> List<Text> {
+  @summands.flat_map(summand => if summand.operand is :field(name) { [name] } else { [] })
+}
+
+// The whole parts and the fractions are added apart, so that no list is long enough to overflow.
+fn Comparison.sign_of_total(self, operands: [Entry]) -> Int {
+  var wholes: i128 = 0, fractions: i128 = 0
+  for at, summand in @summands {
+    :known(:number(value)) = operands[at] else panic("RuleSet.new refuses text in a sum")
+    if summand.is_subtracted {
+      wholes -= value.whole
+      fractions -= value.fraction
+    } else {
+      wholes += value.whole
+      fractions += value.fraction
+    }
+  }
+
+  wholes += fractions / one
+  deciding = if wholes != 0 { wholes } else { fractions % one }
+  if deciding < 0 { -1 } else if deciding > 0 { 1 } else { 0 }
+}

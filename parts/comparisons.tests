@@ -1,0 +1,89 @@
+import time
+
+type Usd = Decimal(2)
+
+// Checks one rule on the fields a, b and c, which are all of one kind.
+fn verdict_on(kind: Kind, rule: Rule, inputs: [Str]) -> Verdict {
+  names = ["a", "b", "c"]
+  var record = Map<Text, Text>()
+  for at, input in inputs { record[names[at]] = input }
+  RuleSet.new(names.map(name => (name, kind)), [("rule", rule)]).check(record).verdicts["rule"]
+}
+
+test "one date precedes another" {
+  rule = Rule.precedes("a", "b")
+  expect verdict_on(:date, rule, ["2026-12-31", "2027-01-01"]) == :passed
+  expect verdict_on(:date, rule, ["2027-01-01", "2027-01-01"]) == :failed(["a", "b"])
+  expect verdict_on(:date, rule, ["9999-12-31", "0000-01-01"]) == :failed(["a", "b"])
+  expect verdict_on(:date, rule, ["2027-02-30", "2027-01-01"]) == :undecided(["a"])
+}
+
+test "a blank field passes a comparison, even beside an invalid one" {
+  expect verdict_on(:date, Rule.precedes("a", "b"), [each("2027-01-01", "soon", ""), ""]) == :passed
+}
+
+test "a comparison with a blank field doesn't trigger a conditional rule" {
+  is_minor = compare(field("a"), :less, number(18))
+  expect verdict_on(:integer, Rule.required("b").when(is_minor), ["17"]) == :failed(["a", "b"])
+  expect verdict_on(:integer, Rule.required("b").when(is_minor), [each("18", "")]) == :passed
+  expect verdict_on(:integer, Rule.required("b").when(:negated(is_minor)), [""])
+    == :failed(["a", "b"])
+}
+
+test "each relation agrees with the language's own" (a: Int, b: Int, relation: Relation) {
+  second = each(a, b)
+  holds = match relation {
+    :less => a < second
+    :at_most => a <= second
+    :equal => a == second
+    :not_equal => a != second
+    :at_least => a >= second
+    :greater => a > second
+  }
+
+  verdict =
+    verdict_on(:integer, Rule.compare(field("a"), relation, field("b")), ["{a}", "{second}"])
+  expect verdict == if holds { :passed } else { :failed(["a", "b"]) }
+}
+
+test "a duration counts days, through a leap day" {
+  rule = Rule.compare(field("b").minus(field("a")), :at_most, number(2))
+  expect verdict_on(:date, rule, ["2027-02-28", "2027-03-02"]) == :passed
+  expect verdict_on(:date, rule, ["2028-02-28", "2028-03-02"]) == :failed(["b", "a"])
+}
+
+test "a deadline is a date that the caller gives" {
+  rule = Rule.compare(field("a"), :at_most, date(time.Date { year: 2027, month: 6, day: 30 }))
+  expect verdict_on(:date, rule, ["2027-06-30"]) == :passed
+  expect verdict_on(:date, rule, ["2027-07-01"]) == :failed(["a"])
+}
+
+test "decimals add up exactly" {
+  rule = Rule.compare(field("a").plus(field("b")), :equal, field("c"))
+  expect verdict_on(:decimal(2), rule, ["0.1", "0.2", "0.3"]) == :passed
+  expect verdict_on(:decimal(2), rule, ["0.75", "0.25", "1"]) == :passed
+  expect verdict_on(:decimal(2), rule, ["1.25", "-0.5", "0.75"]) == :passed
+  expect verdict_on(:decimal(2), rule, ["0.1", "0.2", "0.31"]) == :failed(["a", "b", "c"])
+}
+
+test "numbers with different places are compared by value" {
+  rule = Rule.compare(field("a"), :greater, amount(Usd.units(150)))
+  expect verdict_on(:decimal(4), rule, ["1.5001"]) == :passed
+  expect verdict_on(:decimal(4), rule, ["1.5"]) == :failed(["a"])
+  expect verdict_on(:integer, rule, ["2"]) == :passed
+}
+
+test "a sum can be larger than an Int" {
+  rule = Rule.compare(field("a").plus(field("b")), :greater, field("c"))
+  expect verdict_on(:integer, rule, ["{Int.max_value()}"; 3]) == :passed
+  expect verdict_on(:integer, rule, ["{Int.min_value()}"; 3]) == :failed(["a", "b", "c"])
+}
+
+test "text is compared exactly" {
+  same = Rule.compare(field("a"), :equal, field("b"))
+  expect verdict_on(:text, same, ["sesame", "sesame"]) == :passed
+  expect verdict_on(:text, same, ["sesame", each("Sesame", "sesame ")]) == :failed(["a", "b"])
+  different = Rule.compare(field("a"), :not_equal, field("b"))
+  expect verdict_on(:text, different, ["sesame", "sesame"]) == :failed(["a", "b"])
+  expect verdict_on(:text, different, ["sesame", "barley"]) == :passed
+}
