@@ -11,7 +11,7 @@ type Summand { operand: Operand, is_subtracted: Bool = false }
 type Operand = field(Text) | constant(Value, Scale)
 
 // What a value measures, which determines what it can be compared with.
-type Scale = text | number | date
+type Scale = text | number | date | time_of_day | moment
 
 pub type Relation = less | at_most | equal | not_equal | at_least | greater
 
@@ -23,7 +23,7 @@ pub fn field(name: Str) -> Term { Term.single(:field(name)) }
 
 pub fn text(value: Str) -> Term { Term.single(:constant(:text(value), :text)) }
 
-// Beside a date, this is a number of days.
+// Beside a date, this is a number of days, and beside a time it's a number of seconds.
 pub fn number(value: Int) -> Term {
   Term.single(:constant(:number(Number { whole: value }), :number))
 }
@@ -34,6 +34,14 @@ pub fn amount<D: Decimal>(value: D) -> Term {
 
 pub fn date(value: time.Date) -> Term {
   Term.single(:constant(:number(Number.from_date(value)), :date))
+}
+
+pub fn time_of_day(value: time.TimeOfDay) -> Term {
+  Term.single(:constant(:number(Number.from_time_of_day(value)), :time_of_day))
+}
+
+pub fn moment(value: Moment) -> Term {
+  Term.single(:constant(:number(Number.from_moment(value)), :moment))
 }
 
 pub fn Term.plus(take self, take other: Term) -> Term {

@@ -87,3 +87,21 @@ test "text is compared exactly" {
   expect verdict_on(:text, different, ["sesame", "sesame"]) == :failed(["a", "b"])
   expect verdict_on(:text, different, ["sesame", "barley"]) == :passed
 }
+
+test "times of day are compared, and a duration counts seconds" {
+  half_hour = Rule.compare(field("a").plus(number(30 * 60)), :at_most, field("b"))
+  expect verdict_on(:time_of_day, half_hour, ["09:45", "10:15"]) == :passed
+  expect verdict_on(:time_of_day, half_hour, ["09:45", "10:14:59.999"]) == :failed(["a", "b"])
+  noon = time.TimeOfDay { hour: 12, minute: 0, second: 0, ms: 0 }
+  morning = Rule.compare(field("a"), :less, time_of_day(noon))
+  expect verdict_on(:time_of_day, morning, ["11:59"]) == :passed
+  expect verdict_on(:time_of_day, morning, ["12:00"]) == :failed(["a"])
+}
+
+test "moments are compared across time zones, and before 1970" {
+  rule = Rule.precedes("a", "b")
+  expect verdict_on(:moment, rule, ["2027-01-06T10:00:00+02:00", "2027-01-06T09:00:00Z"]) == :passed
+  early = Rule.compare(field("a"), :less, moment(Moment.epoch()))
+  expect verdict_on(:moment, early, ["1969-12-31T23:59:59.5Z"]) == :passed
+  expect verdict_on(:moment, early, ["1970-01-01T00:00:00Z"]) == :failed(["a"])
+}

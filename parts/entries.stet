@@ -7,14 +7,22 @@ import time
 import unicode
 
 // What a field holds. An entry that doesn't fit its field's kind is invalid.
-pub type Kind = text | choice(List<Text>) | integer | decimal(places: decimal.Places) | date
+pub type Kind =
+  | text
+  | choice(List<Text>)
+  | integer
+  | decimal(places: decimal.Places)
+  | date
+  | time_of_day
+  | moment
 
 type Entry = blank | unknown | known(Value)
 
 // A record's entries, by the names of their fields.
 type Entries = Map<Text, Entry>
 
-// A date is held as its day number, so that it can be added and compared like any other number.
+// A date is held as a number of days and a time as a number of seconds, so that they can be added
+// and compared like any other number.
 type Value = text(Text) | number(Number)
 
 // An exact number. The fraction has the number's sign, and counts parts of `one`.
@@ -32,6 +40,12 @@ fn Number.from_units(units: Int, places: decimal.Places) -> Number {
 
 fn Number.from_date(day: time.Date) -> Number { Number { whole: day.day_number() } }
 
+fn Number.from_time_of_day(value: time.TimeOfDay) -> Number {
+  Number.from_units(value.ms_since_midnight(), 3)
+}
+
+fn Number.from_moment(value: Moment) -> Number { Number.from_units(value.micros(), 6) }
+
 fn Kind.read(self, input: Str) -> Entry {
   trimmed = unicode.trim(input)
   if trimmed.is_empty() { return :blank }
@@ -48,6 +62,8 @@ fn Kind.parse(self, input: Str) -> Value? {
     :integer => :number(Number { whole: try input.to_int() })
     :decimal(places) => :number(Number.from_units(try decimal.read_entered(input, places), places))
     :date => :number(Number.from_date(try time.Date.parse(input)))
+    :time_of_day => :number(Number.from_time_of_day(try time.TimeOfDay.parse(input)))
+    :moment => :number(Number.from_moment(try time.parse(input)))
   }
 }
 

@@ -33,3 +33,10 @@ test "a date has to exist" {
   expect Kind.date.read("1970-01-31") == known_number(30)
   expect Kind.date.read(each("2027-02-29", "2027-13-01", "1/3/27")) == :unknown
 }
+
+test "a time is a number of seconds" {
+  expect Kind.time_of_day.read("01:00:02.5") == known_number(3602, one / 2)
+  expect Kind.time_of_day.read(each("24:00", "9am")) == :unknown
+  expect Kind.moment.read("1970-01-01T01:01:00+01:00") == known_number(60)
+  expect Kind.moment.read(each("2027-01-06", "2027-01-06T09:00:00")) == :unknown
+}

@@ -64,7 +64,12 @@ fn Comparison.mistake(self, kinds: Map<Text, Kind>) -> Mistake? {
     balances.get_or_insert(scale, 0) += if summand.is_subtracted { -1 } else { 1 }
   }
 
-  // Dates have to cancel out, as in `end - start <= 30` or `start + 30 >= end`.
+  // Days would be taken for seconds if dates and times were mixed.
+  if balances.has(:date) and (balances.has(:time_of_day) or balances.has(:moment)) {
+    return :incomparable
+  }
+
+  // Dates and times have to cancel out, as in `end - start <= 30` or `start + 30 >= end`.
   if balances.any((scale, balance) => scale is not :number and balance != 0) {
     return :incomparable
   }
@@ -91,5 +96,7 @@ fn Kind.scale(self) -> Scale {
     :text | :choice(_) => :text
     :integer | :decimal(_) => :number
     :date => :date
+    :time_of_day => :time_of_day
+    :moment => :moment
   }
 }

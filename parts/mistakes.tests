@@ -2,6 +2,8 @@ const fields: [(Str, Kind)] = [
   ("note", :text),
   ("size", :choice(["small", "large"])),
   ("start", :date),
+  ("opens", :time_of_day),
+  ("sent", :moment),
 ]
 
 fn mistake_in(rule: Rule) -> Mistake? {
@@ -61,4 +63,11 @@ test "a field isn't tested for text that it can't hold" {
   expect mistake_in(Rule.excluding(equals("size", "large"))) is none
   expect mistake_in(Rule.excluding(equals("size", "lrage"))) == :impossible_value("size", "lrage")
   expect mistake_in(Rule.compare(text(""), :equal, field("note"))) == :impossible_value("note", "")
+}
+
+test "dates, times of day and moments aren't mixed" {
+  expect mistake_in(Rule.precedes("start", each("opens", "sent"))) == :incomparable
+  expect mistake_in(Rule.precedes("opens", "sent")) == :incomparable
+  days = field("start").minus(field("start"))
+  expect mistake_in(Rule.compare(field("sent").plus(days), :less, field("sent"))) == :incomparable
 }
