@@ -1,0 +1,181 @@
+// Compares generated rules with a plain two-valued model, on every record of three small fields.
+
+import fieldrules {
+  Condition, Relation, Rule, RuleSet, all_of, any_of, compare, field, filled, number,
+}
+
+type Name = a | b | c
+
+// Each field's number, or none if it's blank.
+type Values = [Int?; 3]
+
+type Circumstance =
+  | is_filled(Name)
+  | is_related(Name, Relation, Name)
+  | is_one(Name)
+  | is_not(Circumstance)
+  | both(Circumstance, Circumstance)
+  | either(Circumstance, Circumstance)
+
+type Demand =
+  | required(Name)
+  | forbidden(Name)
+  | precedes(Name, Name)
+  | gap(Name, Name, Relation, Name)
+  | at_least_one(Name, List<Name>)
+  | at_most_one(List<Name>)
+  | exactly_one(Name, List<Name>)
+  | all_or_none(List<Name>)
+  | excluding(Circumstance)
+  | when(Demand, Circumstance)
+
+fn Circumstance.condition(self) -> Condition {
+  match self {
+    :is_filled(x) => filled(x.name)
+    :is_related(x, relation, y) => compare(field(x.name), relation, field(y.name))
+    :is_one(x) => compare(number(1), :equal, field(x.name))
+    :is_not(inner) => :negated(inner.condition())
+    :both(p, q) => all_of([p.condition(), q.condition()])
+    :either(p, q) => any_of([p.condition(), q.condition()])
+  }
+}
+
+fn Demand.rule(self) -> Rule {
+  match self {
+    :required(x) => Rule.required(x.name)
+    :forbidden(x) => Rule.forbidden(x.name)
+    :precedes(x, y) => Rule.precedes(x.name, y.name)
+    :gap(x, y, relation, z) =>
+      Rule.compare(field(x.name).minus(field(y.name)), relation, field(z.name))
+    :at_least_one(first, rest) => Rule.at_least_one((rest + [first]).map(x => x.name))
+    :at_most_one(group) => Rule.at_most_one(group.map(x => x.name))
+    :exactly_one(first, rest) => Rule.exactly_one((rest + [first]).map(x => x.name))
+    :all_or_none(group) => Rule.all_or_none(group.map(x => x.name))
+    :excluding(circumstance) => Rule.excluding(circumstance.condition())
+    :when(inner, circumstance) => inner.rule().when(circumstance.condition())
+  }
+}
+
+fn are_related(x: Int, relation: Relation, y: Int) -> Bool {
+  match relation {
+    :less => x < y
+    :at_most => x <= y
+    :equal => x == y
+    :not_equal => x != y
+    :at_least => x >= y
+    :greater => x > y
+  }
+}
+
+fn Circumstance.holds(self, values: Values) -> Bool {
+  match self {
+    :is_filled(x) => values[Int(x)] is not none
+    :is_related(x, relation, y) => {
+      values[Int(x)] is some(m) and values[Int(y)] is some(n) and are_related(m, relation, n)
+    }
+    :is_one(x) => values[Int(x)] == 1
+    :is_not(inner) => not inner.holds(values)
+    :both(p, q) => p.holds(values) and q.holds(values)
+    :either(p, q) => p.holds(values) or q.holds(values)
+  }
+}
+
+fn count_filled(group: [Name], values: Values) -> Int {
+  Name.all.count(x => group.has(x) and values[Int(x)] is not none)
+}
+
+fn Demand.is_met(self, values: Values) -> Bool {
+  match self {
+    :required(x) => values[Int(x)] is not none
+    :forbidden(x) => values[Int(x)] is none
+    :precedes(x, y) => (values[Int(x)] else return true) < (values[Int(y)] else return true)
+    :gap(x, y, relation, z) => {
+      (some(m), some(n), some(gap)) =
+        (values[Int(x)], values[Int(y)], values[Int(z)]) else return true
+      are_related(m - n, relation, gap)
+    }
+    :at_least_one(first, rest) => count_filled(rest + [first], values) >= 1
+    :at_most_one(group) => count_filled(group, values) <= 1
+    :exactly_one(first, rest) => count_filled(rest + [first], values) == 1
+    :all_or_none(group) =>
+      count_filled(group, values) == 0 or group.all(x => values[Int(x)] is not none)
+    :excluding(circumstance) => not circumstance.holds(values)
+    :when(inner, circumstance) => not circumstance.holds(values) or inner.is_met(values)
+  }
+}
+
+const valid_inputs = ["", "0", "1", "2"]
+const typo = "1o"
+
+// Returns every way to fill the three fields from these inputs.
+fn every_record(inputs: [Str]) -> List<[Str; 3]> {
+  inputs.flat_map(a => inputs.flat_map(b => inputs.map(c => [a, b, c])))
+}
+
+fn rule_set(demands: [(Text, Demand)]) -> RuleSet {
+  RuleSet.new(
+    Name.all.map(x => (x.name, :integer)),
+    demands.map(((name, demand)) => (name[..], demand.rule())),
+  )
+}
+
+fn record_of(inputs: [Str; 3]) -> Map<Text, Text> {
+  Map.of(Name.all, x => (Text(x.name), Text(inputs[Int(x)])))
+}
+
+// Returns the model's answer for each valid record that has the same inputs in the kept fields.
+fn answers(demand: Demand, inputs: [Str; 3], kept: [Name]) -> Set<Bool> {
+  var found = Set<Bool>()
+  for other in every_record(valid_inputs) {
+    if kept.all(x => other[Int(x)] == inputs[Int(x)]) {
+      found.add(demand.is_met([other[0].to_int(), other[1].to_int(), other[2].to_int()]))
+    }
+  }
+
+  found
+}
+
+test "a verdict holds for every correction, and its fields account for it" (demand: Demand) {
+  rules = rule_set([("rule", demand)])
+  for inputs in every_record(valid_inputs + [typo]) {
+    report = rules.check(record_of(inputs))
+    known = Name.all.filter(x => inputs[Int(x)] != typo)
+    expect report.invalid == Name.all.filter(x => not known.has(x)).map(x => Text(x.name))
+    expect report.is_valid() == (known.size == 3 and answers(demand, inputs, known).has(true))
+
+    match report.verdicts["rule"] {
+      :passed => expect answers(demand, inputs, known) == Set.of([true])
+      :failed(fields) => {
+        named = known.filter(x => fields.has(x.name))
+        expect named.size == fields.size > 0
+        expect answers(demand, inputs, named) == Set.of([false])
+      }
+      :undecided(fields) => {
+        expect fields.size > 0 and fields.all(name => report.invalid.has(name))
+      }
+    }
+  }
+}
+
+test "a rule on a group is undecided only if corrections could go either way" (
+  first: Name,
+  rest: List<Name>,
+) {
+  demand: Demand = each(:at_least_one(first, rest), :at_most_one(rest), :exactly_one(first, rest))
+  rules = rule_set([("rule", demand)])
+  for inputs in every_record(["", "1", typo]) {
+    known = Name.all.filter(x => inputs[Int(x)] != typo)
+    is_undecided = rules.check(record_of(inputs)).verdicts["rule"] is :undecided(_)
+    expect is_undecided == (answers(demand, inputs, known).size == 2)
+  }
+}
+
+test "reordering the rules changes no verdict" (demands: [Demand; 4], ranks: [u8; 4]) {
+  named = List.filled_by(4, at => ("rule {at}", demands[at]))
+  shuffled = List.filled_by(4, at => at).sorted_by(at => ranks[at]).map(at => named[at])
+  rules = rule_set(named)
+  reordered = rule_set(shuffled)
+  for inputs in every_record(["", "1", "2", typo]) {
+    expect rules.check(record_of(inputs)) == reordered.check(record_of(inputs))
+  }
+}
