@@ -4,6 +4,7 @@
 pub module
 
 part parts/entries, parts/comparisons, parts/conditions, parts/rules, parts/mistakes
+part parts/meaning
 
 // A record's fields and the rules between them. Build it once, and check many records with it.
 pub type RuleSet { kinds: Map<Text, Kind>, rules: Map<Text, Rule> }

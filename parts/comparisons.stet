@@ -85,6 +85,8 @@ fn Operand.entry(self, entries: Entries) -> Entry {
 
 // A blank field makes a comparison false whatever the others hold, so it outranks an unknown one.
 fn Comparison.truth(self, entries: Entries) -> Truth {
+  claim result == truth_of(:comparison(self), entries)
+
   operands = @summands.map(summand => summand.operand.entry(entries))
   if operands.has(:blank) { return :no }
   if operands.has(:unknown) { return :unknown }
@@ -92,7 +94,7 @@ fn Comparison.truth(self, entries: Entries) -> Truth {
   holds = if operands is [:known(:text(left)), :known(:text(right))] {
     (left == right) == (@relation is :equal)
   } else {
-    @relation.holds(@sign_of_total(operands))
+    @relation.holds(@sign_of_total(entries))
   }
 
   if holds { :yes } else { :no }
@@ -110,10 +112,17 @@ fn Comparison.field_names(self) -> List<Text> {
 }
 
 // The whole parts and the fractions are added apart, so that no list is long enough to overflow.
-fn Comparison.sign_of_total(self, operands: [Entry]) -> Int {
+fn Comparison.sign_of_total(self, entries: Entries) -> Int {
+  spec total = total_of(@summands, entries)
+
+  claim (result < 0) == (total < 0) and (result > 0) == (total > 0)
+
   var wholes: i128 = 0, fractions: i128 = 0
   for at, summand in @summands {
-    :known(:number(value)) = operands[at] else panic("RuleSet.new refuses text in a sum")
+    invariant wholes * one + fractions == total_of(@summands[..at], entries)
+
+    :known(:number(value)) =
+      summand.operand.entry(entries) else panic("RuleSet.new refuses text in a sum")
     if summand.is_subtracted {
       wholes -= value.whole
       fractions -= value.fraction

@@ -36,6 +36,8 @@ table opposite(truth: Truth) -> Truth {
 }
 
 fn Condition.truth(self, entries: Entries) -> Truth {
+  claim result == truth_of(self, entries)
+
   match self {
     :filled(name) => match entry_of(entries, name) {
       :known(_) => :yes
@@ -47,7 +49,10 @@ fn Condition.truth(self, entries: Entries) -> Truth {
     :negated(inner) => opposite(inner.truth(entries))
     :at_least(needed, conditions) => {
       var certain = 0, possible = 0
-      for condition in conditions {
+      for at, condition in conditions {
+        invariant certain == conditions[..at].count(each => truth_of(each, entries) is :yes)
+        invariant possible == conditions[..at].count(each => truth_of(each, entries) is not :no)
+
         truth = condition.truth(entries)
         if truth is :yes { certain += 1 }
         if truth is not :no { possible += 1 }

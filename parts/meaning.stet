@@ -1,0 +1,66 @@
+// What a condition means, in exact arithmetic. The code is proved against these definitions, which
+// are never compiled.
+
+part of fieldrules
+
+spec fn truth_of(condition: Condition, entries: Entries) -> Truth {
+  match condition {
+    :filled(name) => match entry_of(entries, name) {
+      :known(_) => :yes
+      :blank => :no
+      :unknown => :unknown
+    }
+    :comparison(comparison) => {
+      if has_operand(comparison, entries, :blank) { return :no }
+      if has_operand(comparison, entries, :unknown) { return :unknown }
+      if is_satisfied(comparison, entries) { :yes } else { :no }
+    }
+    :negated(inner) => match truth_of(inner, entries) {
+      :yes => :no
+      :no => :yes
+      :unknown => :unknown
+    }
+    :at_least(needed, conditions) => {
+      if conditions.count(each => truth_of(each, entries) is :yes) >= needed { return :yes }
+      if conditions.count(each => truth_of(each, entries) is not :no) < needed { return :no }
+      :unknown
+    }
+  }
+}
+
+spec fn has_operand(comparison: Comparison, entries: Entries, entry: Entry) -> Bool {
+  any summand in comparison.summands { summand.operand.entry(entries) == entry }
+}
+
+spec fn is_satisfied(comparison: Comparison, entries: Entries) -> Bool {
+  if comparison.summands is [left, right]
+      and left.operand.entry(entries) is :known(:text(left_text))
+      and right.operand.entry(entries) is :known(:text(right_text)) {
+    return if comparison.relation is :equal {
+      left_text == right_text
+    } else {
+      left_text != right_text
+    }
+  }
+
+  total = total_of(comparison.summands, entries)
+  match comparison.relation {
+    :less => total < 0
+    :at_most => total <= 0
+    :equal => total == 0
+    :not_equal => total != 0
+    :at_least => total >= 0
+    :greater => total > 0
+  }
+}
+
+// The total is in parts of `one`.
+spec fn total_of(summands: [Summand], entries: Entries) -> Int {
+  summands.sum(summand => signed_value(summand, entries))
+}
+
+spec fn signed_value(summand: Summand, entries: Entries) -> Int {
+  :known(:number(value)) = summand.operand.entry(entries) else return 0
+  exact = value.whole * one + value.fraction
+  if summand.is_subtracted { -exact } else { exact }
+}
