@@ -4,10 +4,11 @@
 pub module
 
 part parts/entries, parts/comparisons, parts/conditions, parts/rules, parts/mistakes
-part parts/meaning
+part parts/meaning, parts/lemmas, parts/laws
 
 // A record's fields and the rules between them. Build it once, and check many records with it.
 pub type RuleSet { kinds: Map<Text, Kind>, rules: Map<Text, Rule> }
+  claim every _, rule in @rules { not always_fails(rule) }
 
 pub data Report {
   // The fields that were treated as unknown. Each needs one complaint of its own.
@@ -17,7 +18,8 @@ pub data Report {
 }
 
 // Takes the name and kind of each field, and the name of each rule with the rule itself.
-pub fn RuleSet.new(fields: [(Str, Kind)], rules: [(Str, Rule)]) -> RuleSet fails DeclarationError {
+pub fn RuleSet.new(fields: [(Text, Kind)], rules: [(Text, Rule)]) -> RuleSet
+    fails DeclarationError {
   var kinds = Map<Text, Kind>(), nothing_known = Entries()
   for (name, kind) in fields {
     if kinds.has(name) { fail DeclarationError { name, mistake: :duplicate_field } }
@@ -41,7 +43,20 @@ pub fn RuleSet.new(fields: [(Str, Kind)], rules: [(Str, Rule)]) -> RuleSet fails
 // Gives every rule a verdict. The record has the text that was entered in each field, and a field
 // that it leaves out is blank. `rejected` names the fields that the caller's own checks have found
 // invalid, such as a malformed email address, so that those are unknown too.
-pub fn RuleSet.check(self, record: Map<Text, Text>, rejected: [Str] = []) -> Report {
+pub fn RuleSet.check(self, record: Map<Text, Text>, rejected: [Text] = []) -> Report {
+  spec read = @read(record, rejected)
+
+  claim @read(record, rejected) returns _
+
+  claim every name: Text {
+    result.invalid.has(name) == (entry_of(read, name) is :unknown)
+  }
+
+  claim every name: Text { result.verdicts.has(name) == @rules.has(name) }
+  claim every name, rule in @rules {
+    result.verdicts.get(name) is some(verdict) and is_verdict_of(verdict, rule, read)
+  }
+
   entries = @read(record, rejected)
   var verdicts = Map<Text, Verdict>()
   for name, rule in @rules { verdicts[name] = rule.verdict(entries) }
@@ -54,7 +69,18 @@ pub fn Report.is_valid(self) -> Bool {
   @invalid.is_empty() and @verdicts.all((_, verdict) => verdict is :passed)
 }
 
-fn RuleSet.read(self, record: Map<Text, Text>, rejected: [Str]) -> Entries {
+fn RuleSet.read(self, record: Map<Text, Text>, rejected: [Text]) -> Entries {
+  claim every name: Text {
+    entry_of(result, name)
+      == if rejected.has(name) {
+        :unknown
+      } else if @kinds.get(name) is some(kind) {
+        kind.read(record.get(name) else "")
+      } else {
+        :blank
+      }
+  }
+
   var entries = Entries()
   for name, kind in @kinds { entries[name] = kind.read(record.get(name) else "") }
   for name in rejected { entries[name] = :unknown }

@@ -101,6 +101,10 @@ fn Comparison.truth(self, entries: Entries) -> Truth {
 }
 
 fn Comparison.grounds(self, entries: Entries) -> List<Text> {
+  claim every name: Text {
+    result.has(name) == is_ground(:comparison(self), entries, name)
+  }
+
   names = @field_names()
   blanks = names.filter(name => entry_of(entries, name) is :blank)
   unknowns = names.filter(name => entry_of(entries, name) is :unknown)
@@ -108,6 +112,8 @@ fn Comparison.grounds(self, entries: Entries) -> List<Text> {
 }
 
 fn Comparison.field_names(self) -> List<Text> {
+  claim every name: Text { result.has(name) == uses_field(self, name) }
+
   @summands.flat_map(summand => if summand.operand is :field(name) { [name] } else { [] })
 }
 

@@ -67,6 +67,8 @@ fn Condition.truth(self, entries: Entries) -> Truth {
 // false, they're enough to decide it. If it's unknown, they're the unknown fields that it waits
 // for.
 fn Condition.grounds(self, entries: Entries) -> List<Text> {
+  claim every name: Text { result.has(name) == is_ground(self, entries, name) }
+
   match self {
     :filled(name) => [name]
     :comparison(comparison) => comparison.grounds(entries)

@@ -64,3 +64,41 @@ spec fn signed_value(summand: Summand, entries: Entries) -> Int {
   exact = value.whole * one + value.fraction
   if summand.is_subtracted { -exact } else { exact }
 }
+
+// Whether a field is one of those that give the condition its truth.
+spec fn is_ground(condition: Condition, entries: Entries, name: Text) -> Bool {
+  match condition {
+    :filled(tested) => name == tested
+    :comparison(comparison) => {
+      if not uses_field(comparison, name) { return false }
+      if has_operand(comparison, entries, :blank) { return entry_of(entries, name) is :blank }
+      if has_operand(comparison, entries, :unknown) { return entry_of(entries, name) is :unknown }
+      true
+    }
+    :negated(inner) => is_ground(inner, entries, name)
+    :at_least(_, conditions) => any each in conditions {
+      truth_of(each, entries) == truth_of(condition, entries) and is_ground(each, entries, name)
+    }
+  }
+}
+
+spec fn uses_field(comparison: Comparison, name: Text) -> Bool {
+  any summand in comparison.summands { summand.operand == :field(name) }
+}
+
+spec fn is_verdict_of(verdict: Verdict, rule: Rule, entries: Entries) -> Bool {
+  truth = truth_of(rule.violation, entries)
+  match verdict {
+    :passed => truth is :no
+    :failed(fields) => truth is :yes and are_grounds(fields, rule.violation, entries)
+    :undecided(fields) => truth is :unknown and are_grounds(fields, rule.violation, entries)
+  }
+}
+
+spec fn are_grounds(fields: [Text], condition: Condition, entries: Entries) -> Bool {
+  every name: Text { fields.has(name) == is_ground(condition, entries, name) }
+}
+
+spec fn always_fails(rule: Rule) -> Bool {
+  every entries: Entries { truth_of(rule.violation, entries) is :yes }
+}

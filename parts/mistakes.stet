@@ -33,6 +33,8 @@ pub DeclarationError is Shown {
 
 // `nothing_known` has an unknown entry for each field.
 fn Rule.mistake(self, kinds: Map<Text, Kind>, nothing_known: Entries) -> Mistake? {
+  claim if result is none { not always_fails(self) }
+
   if @violation.mistake(kinds) is some(mistake) { return mistake }
   if @violation.truth(nothing_known) is :yes { :always_fails } else { none }
 }

@@ -1,4 +1,4 @@
-const fields: [(Str, Kind)] = [
+const fields: [(Text, Kind)] = [
   ("note", :text),
   ("size", :choice(["small", "large"])),
   ("start", :date),

@@ -29,15 +29,15 @@ pub fn Rule.required(name: Str) -> Rule { Rule.excluding(blank(name)) }
 
 pub fn Rule.forbidden(name: Str) -> Rule { Rule.excluding(filled(name)) }
 
-pub fn Rule.at_least_one(group: [Str]) -> Rule { Rule.excluding(:negated(filled_count(1, group))) }
+pub fn Rule.at_least_one(group: [Text]) -> Rule { Rule.excluding(:negated(filled_count(1, group))) }
 
-pub fn Rule.at_most_one(group: [Str]) -> Rule { Rule.excluding(filled_count(2, group)) }
+pub fn Rule.at_most_one(group: [Text]) -> Rule { Rule.excluding(filled_count(2, group)) }
 
-pub fn Rule.exactly_one(group: [Str]) -> Rule {
+pub fn Rule.exactly_one(group: [Text]) -> Rule {
   Rule.excluding(any_of([:negated(filled_count(1, group)), filled_count(2, group)]))
 }
 
-pub fn Rule.all_or_none(group: [Str]) -> Rule {
+pub fn Rule.all_or_none(group: [Text]) -> Rule {
   Rule.excluding(all_of([any_of(group.map(filled)), any_of(group.map(blank))]))
 }
 
@@ -47,11 +47,13 @@ pub fn Rule.when(take self, take condition: Condition) -> Rule {
 }
 
 // A field that's listed twice counts once, or it would conflict with itself.
-fn filled_count(needed: Int, group: [Str]) -> Condition {
-  :at_least(needed, without_repeats(group.map(name => Text(name))).map(name => filled(name)))
+fn filled_count(needed: Int, group: [Text]) -> Condition {
+  :at_least(needed, without_repeats(group).map(filled))
 }
 
 fn Rule.verdict(self, entries: Entries) -> Verdict {
+  claim is_verdict_of(result, self, entries)
+
   match @violation.truth(entries) {
     :no => :passed
     :yes => :failed(without_repeats(@violation.grounds(entries)))
