@@ -20,13 +20,19 @@ pub data Report {
 // Takes the name and kind of each field, and the name of each rule with the rule itself.
 pub fn RuleSet.new(fields: [(Text, Kind)], rules: [(Text, Rule)]) -> RuleSet
     fails DeclarationError {
-  var kinds = Map<Text, Kind>(), nothing_known = Entries()
-  for (name, kind) in fields {
-    if kinds.has(name) { fail DeclarationError { name, mistake: :duplicate_field } }
-    kinds[name] = kind
-    nothing_known[name] = :unknown
+  claim if succeeds { identical(result.kinds, kinds_of(fields)) }
+  claim if succeeds {
+    every (name, rule) in rules { identical(result.rules.get(name), some(rule)) }
   }
 
+  claim if succeeds {
+    every name, _ in result.rules {
+      any (declared, _) in rules { declared == name }
+    }
+  }
+
+  kinds = kinds_of(fields)
+  nothing_known: Entries = Map.of(kinds.keys(), name => (name, :unknown))
   var named_rules = Map<Text, Rule>()
   for (name, rule) in rules {
     if named_rules.has(name) { fail DeclarationError { name, mistake: :duplicate_rule } }
@@ -44,9 +50,7 @@ pub fn RuleSet.new(fields: [(Text, Kind)], rules: [(Text, Rule)]) -> RuleSet
 // that it leaves out is blank. `rejected` names the fields that the caller's own checks have found
 // invalid, such as a malformed email address, so that those are unknown too.
 pub fn RuleSet.check(self, record: Map<Text, Text>, rejected: [Text] = []) -> Report {
-  spec read = @read(record, rejected)
-
-  claim @read(record, rejected) returns _
+  spec read = read_entries(@kinds, record, rejected)
 
   claim every name: Text {
     result.invalid.has(name) == (entry_of(read, name) is :unknown)
@@ -57,7 +61,13 @@ pub fn RuleSet.check(self, record: Map<Text, Text>, rejected: [Text] = []) -> Re
     result.verdicts.get(name) is some(verdict) and is_verdict_of(verdict, rule, read)
   }
 
-  entries = @read(record, rejected)
+  // The laws compare two calls, so they need to know exactly what each verdict is computed from.
+  claim read_entries(@kinds, record, rejected) returns _
+  claim every name, rule in @rules {
+    rule.verdict(read) returns _ and result.verdicts.get(name) == rule.verdict(read)
+  }
+
+  entries = read_entries(@kinds, record, rejected)
   var verdicts = Map<Text, Verdict>()
   for name, rule in @rules { verdicts[name] = rule.verdict(entries) }
 
@@ -69,12 +79,22 @@ pub fn Report.is_valid(self) -> Bool {
   @invalid.is_empty() and @verdicts.all((_, verdict) => verdict is :passed)
 }
 
-fn RuleSet.read(self, record: Map<Text, Text>, rejected: [Text]) -> Entries {
+fn kinds_of(fields: [(Text, Kind)]) -> Map<Text, Kind> {
+  var kinds = Map<Text, Kind>()
+  for (name, kind) in fields {
+    if kinds.has(name) { fail DeclarationError { name, mistake: :duplicate_field } }
+    kinds[name] = kind
+  }
+
+  kinds
+}
+
+fn read_entries(kinds: Map<Text, Kind>, record: Map<Text, Text>, rejected: [Text]) -> Entries {
   claim every name: Text {
     entry_of(result, name)
       == if rejected.has(name) {
         :unknown
-      } else if @kinds.get(name) is some(kind) {
+      } else if kinds.get(name) is some(kind) {
         kind.read(record.get(name) else "")
       } else {
         :blank
@@ -82,7 +102,7 @@ fn RuleSet.read(self, record: Map<Text, Text>, rejected: [Text]) -> Entries {
   }
 
   var entries = Entries()
-  for name, kind in @kinds { entries[name] = kind.read(record.get(name) else "") }
+  for name, kind in kinds { entries[name] = kind.read(record.get(name) else "") }
   for name in rejected { entries[name] = :unknown }
   entries
 }

@@ -19,8 +19,8 @@ pub proof fn named_fields_are_enough(
 
   claim rules.check(other, other_rejected).verdicts.get(rule) is some(:failed(_))
 
-  if rules.read(record, rejected) returns entries
-      and rules.read(other, other_rejected) returns other_entries {
+  if read_entries(rules.kinds, record, rejected) returns entries
+      and read_entries(rules.kinds, other, other_rejected) returns other_entries {
     spec violation = rules.rules[rule].violation
     prove every name: Text {
       if is_ground(violation, entries, name) {
@@ -57,8 +57,8 @@ pub proof fn verdicts_survive_correction(
   claim if earlier is some(:passed) { later is some(:passed) }
 
   if earlier is some(:failed(_) | :passed)
-      and rules.read(record, rejected) returns entries
-      and rules.read(corrected, still_rejected) returns corrected_entries {
+      and read_entries(rules.kinds, record, rejected) returns entries
+      and read_entries(rules.kinds, corrected, still_rejected) returns corrected_entries {
     spec violation = rules.rules[rule].violation
     prove every name: Text {
       if is_ground(violation, entries, name) {
@@ -93,7 +93,7 @@ pub proof fn only_known_fields_are_blamed(
   }
 
   if report.verdicts.get(rule) is some(:failed(fields) | :undecided(fields))
-      and rules.read(record, rejected) returns entries {
+      and read_entries(rules.kinds, record, rejected) returns entries {
     spec violation = rules.rules[rule].violation
     prove every name in fields {
       (entry_of(entries, name) is :unknown) == (truth_of(violation, entries) is :unknown)
@@ -103,5 +103,32 @@ pub proof fn only_known_fields_are_blamed(
 
     unknown_has_a_ground(violation, entries)
     failure_has_a_ground(rules.rules[rule], entries)
+  }
+}
+
+// Reordering the rules changes no verdict, and none of the fields that a verdict names.
+pub proof fn order_changes_nothing(
+  fields: [(Text, Kind)],
+  rules: [(Text, Rule)],
+  reordered: [(Text, Rule)],
+  record: Map<Text, Text>,
+  rejected: [Text],
+  rule: Text,
+) {
+  require is_permutation(rules, reordered)
+
+  claim if RuleSet.new(fields, rules) returns first
+      and RuleSet.new(fields, reordered) returns second {
+    if first.check(record, rejected) returns report
+        and second.check(record, rejected) returns other {
+      report.verdicts.get(rule) == other.verdicts.get(rule)
+    }
+  }
+
+  permutation_has_same_items(rules, reordered)
+  if RuleSet.new(fields, rules) returns first and RuleSet.new(fields, reordered) returns second {
+    prove identical(first.kinds, second.kinds)
+    prove identical(first.rules.get(rule), second.rules.get(rule))
+    verdict_depends_on_its_rule(first, second, rule, record, rejected)
   }
 }

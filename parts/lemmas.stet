@@ -1,4 +1,4 @@
-// The inductions over a condition that the laws rest on.
+// The lemmas that the laws rest on.
 
 part of fieldrules
 
@@ -85,5 +85,21 @@ proof fn failure_has_a_ground(rule: Rule, entries: Entries) {
     prove every other: Entries { truth_of(rule.violation, other) is :yes } by {
       grounds_are_enough(rule.violation, entries, other)
     }
+  }
+}
+
+proof fn verdict_depends_on_its_rule(
+  first: RuleSet,
+  second: RuleSet,
+  rule: Text,
+  record: Map<Text, Text>,
+  rejected: [Text],
+) {
+  require identical(first.kinds, second.kinds),
+    identical(first.rules.get(rule), second.rules.get(rule))
+
+  claim if first.check(record, rejected) returns report
+      and second.check(record, rejected) returns other {
+    report.verdicts.get(rule) == other.verdicts.get(rule)
   }
 }
