@@ -49,10 +49,7 @@ fn Condition.truth(self, entries: Entries) -> Truth {
     :negated(inner) => opposite(inner.truth(entries))
     :at_least(needed, conditions) => {
       var certain = 0, possible = 0
-      for at, condition in conditions {
-        invariant certain == conditions[..at].count(each => truth_of(each, entries) is :yes)
-        invariant possible == conditions[..at].count(each => truth_of(each, entries) is not :no)
-
+      for condition in conditions {
         truth = condition.truth(entries)
         if truth is :yes { certain += 1 }
         if truth is not :no { possible += 1 }

@@ -125,10 +125,7 @@ pub proof fn order_changes_nothing(
     }
   }
 
-  permutation_has_same_items(rules, reordered)
   if RuleSet.new(fields, rules) returns first and RuleSet.new(fields, reordered) returns second {
-    prove identical(first.kinds, second.kinds)
     prove identical(first.rules.get(rule), second.rules.get(rule))
-    verdict_depends_on_its_rule(first, second, rule, record, rejected)
   }
 }

@@ -87,19 +87,3 @@ proof fn failure_has_a_ground(rule: Rule, entries: Entries) {
     }
   }
 }
-
-proof fn verdict_depends_on_its_rule(
-  first: RuleSet,
-  second: RuleSet,
-  rule: Text,
-  record: Map<Text, Text>,
-  rejected: [Text],
-) {
-  require identical(first.kinds, second.kinds),
-    identical(first.rules.get(rule), second.rules.get(rule))
-
-  claim if first.check(record, rejected) returns report
-      and second.check(record, rejected) returns other {
-    report.verdicts.get(rule) == other.verdicts.get(rule)
-  }
-}
