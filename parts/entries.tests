@@ -40,3 +40,9 @@ test "a time is a number of seconds" {
   expect Kind.moment.read("1970-01-01T01:01:00+01:00") == known_number(60)
   expect Kind.moment.read(each("2027-01-06", "2027-01-06T09:00:00")) == :unknown
 }
+
+test "any count of units is split exactly, at any number of places" (units: Int) {
+  places = each(0..=max_places)
+  number = Number.from_units(units, places)
+  expect i128(number.whole) * one + number.fraction == i128(units) * 10.pow(max_places - places)
+}
