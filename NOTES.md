@@ -14,3 +14,16 @@
 4. Reordering the rules changes no verdict.
 5. A rule is undecided only while one of its fields is invalid, and it says which.
 6. A record that breaks a rule is never reported as valid.
+
+## Other rules
+- Spaces around an entry are ignored, except in free text. Text and choices are compared exactly,
+  including their case.
+- A number is invalid if it doesn't fit in an Int, counted in units of its last place. It's never
+  rounded.
+- A time of day is read to the millisecond and a moment to the microsecond. Finer digits are dropped.
+- Times of day don't wrap at midnight, so 23:00 doesn't precede 01:00.
+- One comparison can't mix dates with times, since it would take days for seconds.
+- A field that's listed twice in a group counts once.
+- A field of the record that isn't declared is ignored. If the caller rejects it, it's still reported
+  as invalid.
+- A field that the caller rejects is unknown even if it's blank.

@@ -1,4 +1,98 @@
 # fieldrules
 
-Checks rules between a record's fields with three-valued logic, so that one bad entry doesn't cause
-a cascade of complaints.
+A Stet package that checks rules between a record's fields: comparisons, exclusions and conditional
+requirements. An invalid entry is treated as unknown, and each rule is marked passed, failed or
+undecided. So a mistyped start date gets one complaint, and not five more about durations and
+deadlines.
+
+Add it with `stet add PATH/TO/THIS/FOLDER forms/fieldrules`, and then:
+
+```stet
+import forms/fieldrules { Rule, RuleSet, equals, field, number }
+
+fn main() {
+  rules = RuleSet.new(
+    [("start", :date), ("end", :date), ("payer", :choice(["guest", "firm"])), ("vat_id", :text)],
+    [
+      ("order", Rule.precedes("start", "end")),
+      ("length", Rule.compare(field("end").minus(field("start")), :at_most, number(30))),
+      ("vat", Rule.required("vat_id").when(equals("payer", "firm"))),
+    ],
+  )
+
+  report =
+    rules.check(Map.of_pairs([("start", "2027-02-30"), ("end", "2027-03-05"), ("payer", "firm")]))
+  for name in report.invalid { Console.print("{name} is invalid") }
+  for rule, verdict in report.verdicts {
+    if verdict is :failed(fields) { Console.print("{rule} failed: see {fields.join(", ")}") }
+  }
+
+  if report.is_valid() { Console.print("booked") }
+}
+```
+
+This prints `start is invalid` and `vat failed: see payer, vat_id`. The other two rules are
+undecided. Accept a record only if `report.is_valid()`, since one with no failed rule may still have
+invalid entries. demo/main.stet is a longer example, which `stet run demo/main.stet` builds and runs.
+
+## Fields
+A record is a `Map<Text, Text>` of what was entered. A field is *blank* if it's missing or has only
+spaces, and *invalid* if its text doesn't fit its kind. To make a field invalid because of a check of
+your own, name it: `rules.check(record, rejected: ["email"])`.
+
+| Kind | Accepts | Its constants |
+|-|-|-|
+| `:text` | Anything | `text("x")` |
+| `:choice(options)` | One of the options | `text("x")` |
+| `:integer` | `-12` | `number(12)` |
+| `:decimal(places)` | `12.50`, with at most that many places | `amount(d)` for a Decimal, or `number(12)` |
+| `:date` | `2027-03-05` | `date(d)` |
+| `:time_of_day` | `09:30`, `09:30:15` | `time_of_day(t)` |
+| `:moment` | `2027-03-05T09:30:00+01:00` | `moment(m)` |
+
+## Rules
+| Rule | It fails if |
+|-|-|
+| `Rule.precedes(a, b)` | Both are filled, and a isn't strictly before b |
+| `Rule.compare(left, relation, right)` | All its fields are filled, and the relation doesn't hold |
+| `Rule.required(a)`, `Rule.forbidden(a)` | The field is blank, or filled |
+| `Rule.exactly_one(group)`, `at_least_one`, `at_most_one`, `all_or_none` | The wrong number of the fields are filled |
+| `Rule.excluding(condition)` | The condition is true |
+| `rule.when(condition)` | The condition is true, and the rule fails |
+
+- A **relation** is `:less`, `:at_most`, `:equal`, `:not_equal`, `:at_least` or `:greater`.
+- Each **side** is `field(name)` or a constant, or several joined by `.plus(…)` and `.minus(…)`.
+  Durations are days for dates, and seconds for times. Text can only be equal or not.
+- A **condition** is `filled(a)`, `blank(a)`, `equals(a, "text")`, `compare(left, relation, right)`,
+  `all_of([…])`, `any_of([…])`, `:at_least(n, […])` or `:negated(condition)`. A comparison with a
+  blank field is false, and so its negation is true.
+
+`RuleSet.new` fails with a `DeclarationError` for a name that's used twice, a field that isn't
+declared, sides that can't be compared, text that a field can't hold, or a rule that would fail with
+every field unknown.
+
+## Verdicts
+- `:passed`
+- `:failed(fields)` names fields that are enough to break the rule. It may name more than the fewest
+  that would do, such as all three filled fields of an `exactly_one`.
+- `:undecided(fields)` names the invalid fields that the rule waits for.
+
+Each condition is judged on its own, without trying corrections. So a rule that tests one invalid
+field twice, as `any_of([filled("a"), blank("a")])` does, may be undecided even though every
+correction would give the same verdict.
+
+## What's proved
+These hold for any rule set and any record, whenever `check` returns (parts/laws.stet):
+- A failure names at least one field and no invalid one. The rule still fails in any record where
+  those fields are unchanged. So no rule fails on account of an unknown value alone.
+- A failed rule still fails, and a passed one still passes, however the invalid fields are corrected
+  or cleared.
+- If two orders of the same rules are both accepted, each rule gets the same verdict from both.
+- An undecided rule names at least one field, and only invalid ones.
+
+Conditions are also proved to follow Kleene's three-valued logic, and sums to be exact
+(parts/meaning.stet).
+
+These are only tested: reading an entry by its kind, that each rule in the table means what it says
+(against a two-valued model), `is_valid`, which declarations are refused, and that `check` doesn't
+panic on an accepted one.
