@@ -56,6 +56,7 @@ pub fn RuleSet.check(self, record: Map<Text, Text>, rejected: [Text] = []) -> Re
     result.invalid.has(name) == (entry_of(read, name) is :unknown)
   }
 
+  claim result.invalid.all_distinct(name => name)
   claim every name: Text { result.verdicts.has(name) == @rules.has(name) }
   claim every name, rule in @rules {
     result.verdicts.get(name) is some(verdict) and is_verdict_of(verdict, rule, read)

@@ -106,6 +106,24 @@ pub proof fn only_known_fields_are_blamed(
   }
 }
 
+// A report lists an invalid field once, and a verdict names a field once, however many times its
+// rule tests that field.
+pub proof fn no_field_is_named_twice(
+  rules: RuleSet,
+  rule: Text,
+  record: Map<Text, Text>,
+  rejected: [Text],
+) {
+  require rules.check(record, rejected) returns _
+
+  spec report = rules.check(record, rejected)
+
+  claim report.invalid.all_distinct(name => name)
+  claim if report.verdicts.get(rule) is some(:failed(fields) | :undecided(fields)) {
+    fields.all_distinct(name => name)
+  }
+}
+
 // Reordering the rules changes no verdict, and none of the fields that a verdict names.
 pub proof fn order_changes_nothing(
   fields: [(Text, Kind)],

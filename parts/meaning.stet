@@ -95,8 +95,10 @@ spec fn is_verdict_of(verdict: Verdict, rule: Rule, entries: Entries) -> Bool {
   }
 }
 
+// Whether the list has each of the condition's grounds once, and nothing else.
 spec fn are_grounds(fields: [Text], condition: Condition, entries: Entries) -> Bool {
-  every name: Text { fields.has(name) == is_ground(condition, entries, name) }
+  fields.all_distinct(name => name)
+    and every name: Text { fields.has(name) == is_ground(condition, entries, name) }
 }
 
 spec fn always_fails(rule: Rule) -> Bool {

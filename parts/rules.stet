@@ -61,4 +61,9 @@ fn Rule.verdict(self, entries: Entries) -> Verdict {
   }
 }
 
-fn without_repeats(names: [Text]) -> List<Text> { Set.of(names).keys() }
+fn without_repeats(names: [Text]) -> List<Text> {
+  claim result.all_distinct(name => name)
+  claim every name: Text { result.has(name) == names.has(name) }
+
+  Set.of(names).keys()
+}

@@ -60,3 +60,10 @@ test "a conditional rule fails only if its condition is known to be true" {
   expect judge(rule, "?-") == :undecided(["a"])
   expect judge(rule, "x?") == :undecided(["b"])
 }
+
+test "a verdict names a field once, though the rule tests it twice" {
+  rule = Rule.forbidden("a").when(filled("a"))
+  expect judge(rule, "x") == :failed(["a"])
+  expect judge(rule, "?") == :undecided(["a"])
+  expect judge(Rule.all_or_none(["a", "b"]), "??") == :undecided(["a", "b"])
+}

@@ -152,6 +152,7 @@ test "a verdict holds for every correction, and its fields account for it" (dema
       }
       :undecided(fields) => {
         expect fields.size > 0 and fields.all(name => report.invalid.has(name))
+        expect Set.of(fields).size == fields.size
       }
     }
   }
