@@ -105,3 +105,18 @@ test "moments are compared across time zones, and before 1970" {
   expect verdict_on(:moment, early, ["1969-12-31T23:59:59.5Z"]) == :passed
   expect verdict_on(:moment, early, ["1970-01-01T00:00:00Z"]) == :failed(["a"])
 }
+
+test "one microsecond tells two moments apart" {
+  earlier = "9999-12-31T23:59:59.999998Z"
+  later = "9999-12-31T23:59:59.999999Z"
+  expect verdict_on(:moment, Rule.precedes("a", "b"), [earlier, later]) == :passed
+  deadline = time.parse(earlier) else panic("it's a valid moment")
+  rule = Rule.compare(field("a"), :at_most, moment(deadline))
+  expect verdict_on(:moment, rule, [earlier]) == :passed
+  expect verdict_on(:moment, rule, [later]) == :failed(["a"])
+}
+
+test "times of day don't wrap at midnight" {
+  expect verdict_on(:time_of_day, Rule.precedes("a", "b"), ["23:00", "01:00"])
+    == :failed(["a", "b"])
+}

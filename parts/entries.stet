@@ -34,19 +34,52 @@ const one = 1_000_000_000_000_000_000
 type Fraction = Int where -one < it < one
 
 fn Number.from_units(units: Int, places: decimal.Places) -> Number {
+  claim exact(result) == units * 10.power(max_places - places)
+
   scale = 10.pow(places)
   Number { whole: units / scale, fraction: units % scale * 10.pow(max_places - places) }
 }
 
-fn Number.from_date(day: time.Date) -> Number { Number { whole: day.day_number() } }
+fn Number.from_date(day: time.Date) -> Number {
+  claim exact(result) == day.day_number() * one
+
+  Number { whole: day.day_number() }
+}
 
 fn Number.from_time_of_day(value: time.TimeOfDay) -> Number {
+  claim exact(result) * 1000 == value.ms_since_midnight() * one
+
   Number.from_units(value.ms_since_midnight(), 3)
 }
 
-fn Number.from_moment(value: Moment) -> Number { Number.from_units(value.micros(), 6) }
+fn Number.from_moment(value: Moment) -> Number {
+  claim exact(result) * 1_000_000 == value.micros() * one
+
+  Number.from_units(value.micros(), 6)
+}
 
 fn Kind.read(self, input: Str) -> Entry {
+  spec entered = unicode.trim(input)
+
+  claim (result is :blank) == entered.is_empty()
+
+  // A known entry has exactly the value that the standard library reads, and an unknown one is one
+  // that it can't read.
+  claim result is :blank or match self {
+    :text => result is :known(:text(kept)) and kept == input
+    :choice(options) => if any option in options { option == entered } {
+      result is :known(:text(chosen)) and chosen == entered
+    } else {
+      result is :unknown
+    }
+    :integer => is_reading(result, entered.to_int(), 0)
+    :decimal(places) => is_reading(result, decimal.read_entered(entered, places), places)
+    :date => is_reading(result, time.Date.parse(entered).map(day => Int(day.day_number())), 0)
+    :time_of_day =>
+      is_reading(result, time.TimeOfDay.parse(entered).map(at => at.ms_since_midnight()), 3)
+    :moment => is_reading(result, time.parse(entered).map(at => at.micros()), 6)
+  }
+
   trimmed = unicode.trim(input)
   if trimmed.is_empty() { return :blank }
 
@@ -67,4 +100,8 @@ fn Kind.parse(self, input: Str) -> Value? {
   }
 }
 
-fn entry_of(entries: Entries, name: Str) -> Entry { entries.get(name) else :blank }
+fn entry_of(entries: Entries, name: Str) -> Entry {
+  claim result == if entries.has(name) { entries[name] } else { :blank }
+
+  entries.get(name) else :blank
+}

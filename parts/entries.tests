@@ -41,6 +41,13 @@ test "a time is a number of seconds" {
   expect Kind.moment.read(each("2027-01-06", "2027-01-06T09:00:00")) == :unknown
 }
 
+test "a time of day is read to the millisecond, and a moment to the microsecond" {
+  expect Kind.time_of_day.read(each("00:00:00.001", "00:00:00.0019")) == known_number(0, one / 1000)
+  expect Kind.moment.read(each("1970-01-01T00:00:01.000001Z", "1970-01-01T00:00:01.0000019Z"))
+    == known_number(1, one / 1_000_000)
+  expect Kind.moment.read("1969-12-31T23:59:59.999999Z") == known_number(0, -one / 1_000_000)
+}
+
 test "any count of units is split exactly, at any number of places" (units: Int) {
   places = each(0..=max_places)
   number = Number.from_units(units, places)

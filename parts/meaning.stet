@@ -61,8 +61,17 @@ spec fn total_of(summands: [Summand], entries: Entries) -> Int {
 
 spec fn signed_value(summand: Summand, entries: Entries) -> Int {
   :known(:number(value)) = summand.operand.entry(entries) else return 0
-  exact = value.whole * one + value.fraction
-  if summand.is_subtracted { -exact } else { exact }
+  if summand.is_subtracted { -exact(value) } else { exact(value) }
+}
+
+// A number's value, in parts of `one`.
+spec fn exact(value: Number) -> Int { value.whole * one + value.fraction }
+
+// Whether the entry holds this many units of the last decimal place, or is unknown if there's no
+// such count.
+spec fn is_reading(entry: Entry, units: Int?, places: decimal.Places) -> Bool {
+  count = units else return entry is :unknown
+  entry is :known(:number(value)) and exact(value) == count * 10.power(18 - places)
 }
 
 // Whether a field is one of those that give the condition its truth.
