@@ -6,6 +6,7 @@ import time
 
 // One side of a comparison: a field, a constant, or several that are added and subtracted.
 pub type Term { summands: List<Summand> }
+  claim @summands.size > 0
 
 type Summand { operand: Operand, is_subtracted: Bool = false }
 type Operand = field(Text) | constant(Value, Scale)
@@ -19,36 +20,79 @@ pub type Relation = less | at_most | equal | not_equal | at_least | greater
 // can't be added, so a comparison of text has exactly two.
 pub type Comparison { summands: List<Summand>, relation: Relation }
 
-pub fn field(name: Str) -> Term { Term.single(:field(name)) }
+pub fn field(name: Str) -> Term {
+  claim every entries: Entries {
+    quantity_of(result, entries) == quantity_in(entry_of(entries, name))
+  }
 
-pub fn text(value: Str) -> Term { Term.single(:constant(:text(value), :text)) }
+  Term.single(:field(name))
+}
+
+pub fn text(value: Str) -> Term {
+  claim every entries: Entries {
+    quantity_of(result, entries) is :text(held) and held == value
+  }
+
+  Term.single(:constant(:text(value), :text))
+}
 
 // Beside a date, this is a number of days, and beside a time it's a number of seconds.
 pub fn number(value: Int) -> Term {
+  claim every entries: Entries {
+    quantity_of(result, entries) is :number(n) and n == value * one
+  }
+
   Term.single(:constant(:number(Number { whole: value }), :number))
 }
 
 pub fn amount<D: Decimal>(value: D) -> Term {
+  claim every entries: Entries {
+    quantity_of(result, entries) is :number(n)
+      and n == value.units * 10.power(max_places - D.places)
+  }
+
   Term.single(:constant(:number(Number.from_units(value.units, D.places)), :number))
 }
 
 pub fn date(value: time.Date) -> Term {
+  claim every entries: Entries {
+    quantity_of(result, entries) is :number(n) and n == value.day_number() * one
+  }
+
   Term.single(:constant(:number(Number.from_date(value)), :date))
 }
 
 pub fn time_of_day(value: time.TimeOfDay) -> Term {
+  claim every entries: Entries {
+    quantity_of(result, entries) is :number(n) and n * 1000 == value.ms_since_midnight() * one
+  }
+
   Term.single(:constant(:number(Number.from_time_of_day(value)), :time_of_day))
 }
 
 pub fn moment(value: Moment) -> Term {
+  claim every entries: Entries {
+    quantity_of(result, entries) is :number(n) and n * 1_000_000 == value.micros() * one
+  }
+
   Term.single(:constant(:number(Number.from_moment(value)), :moment))
 }
 
 pub fn Term.plus(take self, take other: Term) -> Term {
+  claim every entries: Entries {
+    quantity_of(result, entries) == added(quantity_of(self, entries), quantity_of(other, entries))
+  }
+
   Term { summands: @summands + other.summands }
 }
 
 pub fn Term.minus(take self, other: Term) -> Term {
+  claim result.summands.size == @summands.size + other.summands.size
+  claim every entries: Entries {
+    quantity_of(result, entries)
+      == subtracted(quantity_of(self, entries), quantity_of(other, entries))
+  }
+
   @plus(Term {
     summands: other.summands.map(each => Summand { ..each, is_subtracted: not each.is_subtracted }),
   })
@@ -77,6 +121,9 @@ table complement(relation: Relation) -> Relation {
 }
 
 fn Operand.entry(self, entries: Entries) -> Entry {
+  claim if self is :field(name) { result == entry_of(entries, name) }
+  claim if self is :constant(value, _) { result == :known(value) }
+
   match self {
     :field(name) => entry_of(entries, name)
     :constant(value, _) => :known(value)

@@ -120,3 +120,15 @@ test "times of day don't wrap at midnight" {
   expect verdict_on(:time_of_day, Rule.precedes("a", "b"), ["23:00", "01:00"])
     == :failed(["a", "b"])
 }
+
+test "subtracting a difference adds its second part back" {
+  rule = Rule.compare(field("a").minus(field("b").minus(field("c"))), :equal, number(7))
+  expect verdict_on(:integer, rule, ["10", "4", "1"]) == :passed
+  expect verdict_on(:integer, rule, ["12", "4", "1"]) == :failed(["a", "b", "c"])
+}
+
+test "a difference can be on the right" {
+  rule = Rule.compare(field("a"), :at_most, field("b").minus(number(7)))
+  expect verdict_on(:date, rule, ["2027-03-01", "2027-03-08"]) == :passed
+  expect verdict_on(:date, rule, ["2027-03-02", "2027-03-08"]) == :failed(["a", "b"])
+}

@@ -17,11 +17,23 @@ pub fn blank(name: Str) -> Condition { :negated(:filled(name)) }
 
 // True if all of its fields are filled and the relation holds. A blank field makes it false.
 pub fn compare(take left: Term, relation: Relation, right: Term) -> Condition {
+  claim every entries: Entries {
+    outcome = outcome_of(quantity_of(left, entries), relation, quantity_of(right, entries))
+    tests_for(truth_of(result, entries), :holds, outcome)
+  }
+
   :comparison(Comparison { summands: left.minus(right).summands, relation })
 }
 
 // True if the field, which holds text or a choice, has this value.
-pub fn equals(name: Str, value: Str) -> Condition { compare(field(name), :equal, text(value)) }
+pub fn equals(name: Str, value: Str) -> Condition {
+  claim every entries: Entries {
+    outcome = outcome_of(quantity_in(entry_of(entries, name)), :equal, :text(value))
+    tests_for(truth_of(result, entries), :holds, outcome)
+  }
+
+  compare(field(name), :equal, text(value))
+}
 
 pub fn all_of(take conditions: List<Condition>) -> Condition {
   :at_least(conditions.size, conditions)

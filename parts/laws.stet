@@ -147,3 +147,15 @@ pub proof fn order_changes_nothing(
     prove identical(first.rules.get(rule), second.rules.get(rule))
   }
 }
+
+type Cents = Decimal(2)
+
+// `amount` is generic, so its claim is only proved for the types that it's given. This gives it
+// one.
+fn amount_in_cents(value: Cents) -> Term {
+  claim every entries: Entries {
+    quantity_of(result, entries) is :number(n) and n * 100 == value.units * one
+  }
+
+  amount(value)
+}

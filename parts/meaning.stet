@@ -11,8 +11,8 @@ spec fn truth_of(condition: Condition, entries: Entries) -> Truth {
       :unknown => :unknown
     }
     :comparison(comparison) => {
-      if has_operand(comparison, entries, :blank) { return :no }
-      if has_operand(comparison, entries, :unknown) { return :unknown }
+      if has_operand(comparison.summands, entries, :blank) { return :no }
+      if has_operand(comparison.summands, entries, :unknown) { return :unknown }
       if is_satisfied(comparison, entries) { :yes } else { :no }
     }
     :negated(inner) => match truth_of(inner, entries) {
@@ -28,8 +28,8 @@ spec fn truth_of(condition: Condition, entries: Entries) -> Truth {
   }
 }
 
-spec fn has_operand(comparison: Comparison, entries: Entries, entry: Entry) -> Bool {
-  any summand in comparison.summands { summand.operand.entry(entries) == entry }
+spec fn has_operand(summands: [Summand], entries: Entries, entry: Entry) -> Bool {
+  any summand in summands { summand.operand.entry(entries) == entry }
 }
 
 spec fn is_satisfied(comparison: Comparison, entries: Entries) -> Bool {
@@ -80,8 +80,14 @@ spec fn is_ground(condition: Condition, entries: Entries, name: Text) -> Bool {
     :filled(tested) => name == tested
     :comparison(comparison) => {
       if not uses_field(comparison, name) { return false }
-      if has_operand(comparison, entries, :blank) { return entry_of(entries, name) is :blank }
-      if has_operand(comparison, entries, :unknown) { return entry_of(entries, name) is :unknown }
+      if has_operand(comparison.summands, entries, :blank) {
+        return entry_of(entries, name) is :blank
+      }
+
+      if has_operand(comparison.summands, entries, :unknown) {
+        return entry_of(entries, name) is :unknown
+      }
+
       true
     }
     :negated(inner) => is_ground(inner, entries, name)

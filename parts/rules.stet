@@ -17,11 +17,25 @@ pub fn Rule.excluding(take condition: Condition) -> Rule { Rule { violation: con
 
 // The relation must hold, unless one of its fields is blank. To insist on a field, use `required`.
 pub fn Rule.compare(take left: Term, relation: Relation, right: Term) -> Rule {
+  claim every entries: Entries {
+    outcome = outcome_of(quantity_of(left, entries), relation, quantity_of(right, entries))
+    tests_for(truth_of(result.violation, entries), :is_broken, outcome)
+  }
+
   Rule.excluding(compare(left, complement(relation), right))
 }
 
 // The first must be strictly before the second, unless one is blank.
 pub fn Rule.precedes(first: Str, second: Str) -> Rule {
+  claim every entries: Entries {
+    outcome = outcome_of(
+      quantity_in(entry_of(entries, first)),
+      :less,
+      quantity_in(entry_of(entries, second)),
+    )
+    tests_for(truth_of(result.violation, entries), :is_broken, outcome)
+  }
+
   Rule.compare(field(first), :less, field(second))
 }
 

@@ -1,0 +1,79 @@
+// What a user means by a term or a comparison. Each builder is proved against these definitions, in
+// terms of its arguments alone, so the claims add up for a rule of any shape.
+
+part of fieldrules
+
+// What one side of a comparison comes to. A number is in parts of `one`. A sum that has text in it
+// is meaningless, and `RuleSet.new` refuses it.
+spec type Quantity = blank | unknown | text(Text) | number(Int) | meaningless
+
+spec fn quantity_of(term: Term, entries: Entries) -> Quantity {
+  if has_operand(term.summands, entries, :blank) { return :blank }
+  if has_operand(term.summands, entries, :unknown) { return :unknown }
+  if are_numbers(term.summands, entries) { return :number(total_of(term.summands, entries)) }
+  if term.summands is [only] and only.operand.entry(entries) is :known(:text(value)) {
+    return :text(value)
+  }
+
+  :meaningless
+}
+
+spec fn are_numbers(summands: [Summand], entries: Entries) -> Bool {
+  every summand in summands { summand.operand.entry(entries) is :known(:number(_)) }
+}
+
+spec fn quantity_in(entry: Entry) -> Quantity {
+  match entry {
+    :blank => :blank
+    :unknown => :unknown
+    :known(:text(value)) => :text(value)
+    :known(:number(value)) => :number(exact(value))
+  }
+}
+
+spec fn added(left: Quantity, right: Quantity) -> Quantity {
+  match (left, right) {
+    (:blank, _) | (_, :blank) => :blank
+    (:unknown, _) | (_, :unknown) => :unknown
+    (:number(x), :number(y)) => :number(x + y)
+    else => :meaningless
+  }
+}
+
+spec fn subtracted(left: Quantity, right: Quantity) -> Quantity {
+  added(left, if right is :number(y) { :number(-y) } else { right })
+}
+
+// How a comparison comes out. `RuleSet.new` refuses one whose sides are incomparable.
+spec type Outcome = holds | is_broken | has_blank | has_unknown | incomparable
+
+spec fn outcome_of(left: Quantity, relation: Relation, right: Quantity) -> Outcome {
+  match (left, right) {
+    (:blank, _) | (_, :blank) => :has_blank
+    (:unknown, _) | (_, :unknown) => :has_unknown
+    (:number(x), :number(y)) => if are_related(x, relation, y) { :holds } else { :is_broken }
+    (:text(x), :text(y)) if relation is :equal => if x == y { :holds } else { :is_broken }
+    (:text(x), :text(y)) if relation is :not_equal => if x != y { :holds } else { :is_broken }
+    else => :incomparable
+  }
+}
+
+// Whether the truth is that of the statement that the outcome is the expected one.
+spec fn tests_for(truth: Truth, expected: Outcome, outcome: Outcome) -> Bool {
+  match outcome {
+    :holds | :is_broken | :has_blank => truth == if outcome == expected { :yes } else { :no }
+    :has_unknown => truth is :unknown
+    :incomparable => true
+  }
+}
+
+spec fn are_related(x: Int, relation: Relation, y: Int) -> Bool {
+  match relation {
+    :less => x < y
+    :at_most => x <= y
+    :equal => x == y
+    :not_equal => x != y
+    :at_least => x >= y
+    :greater => x > y
+  }
+}
