@@ -11,9 +11,29 @@ pub type Condition =
 
 type Truth = yes | no | unknown
 
-pub fn filled(name: Str) -> Condition { :filled(name) }
+pub fn filled(name: Str) -> Condition {
+  claim every entries: Entries {
+    is_decided_by(
+      truth_of(result, entries),
+      is_true: is_filled(name, entries),
+      is_false: is_blank(name, entries),
+    )
+  }
 
-pub fn blank(name: Str) -> Condition { :negated(:filled(name)) }
+  :filled(name)
+}
+
+pub fn blank(name: Str) -> Condition {
+  claim every entries: Entries {
+    is_decided_by(
+      truth_of(result, entries),
+      is_true: is_blank(name, entries),
+      is_false: is_filled(name, entries),
+    )
+  }
+
+  :negated(:filled(name))
+}
 
 // True if all of its fields are filled and the relation holds. A blank field makes it false.
 pub fn compare(take left: Term, relation: Relation, right: Term) -> Condition {
@@ -36,10 +56,28 @@ pub fn equals(name: Str, value: Str) -> Condition {
 }
 
 pub fn all_of(take conditions: List<Condition>) -> Condition {
+  claim every entries: Entries {
+    is_decided_by(
+      truth_of(result, entries),
+      is_true: every each in conditions { truth_of(each, entries) is :yes },
+      is_false: any each in conditions { truth_of(each, entries) is :no },
+    )
+  }
+
   :at_least(conditions.size, conditions)
 }
 
-pub fn any_of(take conditions: List<Condition>) -> Condition { :at_least(1, conditions) }
+pub fn any_of(take conditions: List<Condition>) -> Condition {
+  claim every entries: Entries {
+    is_decided_by(
+      truth_of(result, entries),
+      is_true: any each in conditions { truth_of(each, entries) is :yes },
+      is_false: every each in conditions { truth_of(each, entries) is :no },
+    )
+  }
+
+  :at_least(1, conditions)
+}
 
 table opposite(truth: Truth) -> Truth {
   :yes     => :no

@@ -1,5 +1,5 @@
-// What a user means by a term or a comparison. Each builder is proved against these definitions, in
-// terms of its arguments alone, so the claims add up for a rule of any shape.
+// What a user means by a term, a comparison or a group. Each builder is proved against these
+// definitions, in terms of its arguments alone, so the claims add up for a rule of any shape.
 
 part of fieldrules
 
@@ -75,5 +75,47 @@ spec fn are_related(x: Int, relation: Relation, y: Int) -> Bool {
     :not_equal => x != y
     :at_least => x >= y
     :greater => x > y
+  }
+}
+
+// Whether a condition is true just when `is_true`, false just when `is_false`, and otherwise
+// unknown.
+spec fn is_decided_by(truth: Truth, is_true: Bool, is_false: Bool) -> Bool {
+  (truth is :yes) == is_true and (truth is :no) == is_false
+}
+
+spec fn is_filled(name: Str, entries: Entries) -> Bool { entry_of(entries, name) is :known(_) }
+
+spec fn is_blank(name: Str, entries: Entries) -> Bool { entry_of(entries, name) is :blank }
+
+spec fn has_filled(group: [Text], entries: Entries) -> Bool {
+  any name in group { is_filled(name, entries) }
+}
+
+spec fn has_blank(group: [Text], entries: Entries) -> Bool {
+  any name in group { is_blank(name, entries) }
+}
+
+spec fn are_all_filled(group: [Text], entries: Entries) -> Bool {
+  every name in group { is_filled(name, entries) }
+}
+
+spec fn are_all_blank(group: [Text], entries: Entries) -> Bool {
+  every name in group { is_blank(name, entries) }
+}
+
+spec fn has_two_filled(group: [Text], entries: Entries) -> Bool {
+  any first in group {
+    any second in group {
+      first != second and is_filled(first, entries) and is_filled(second, entries)
+    }
+  }
+}
+
+spec fn are_all_but_one_blank(group: [Text], entries: Entries) -> Bool {
+  every first in group {
+    every second in group {
+      first == second or is_blank(first, entries) or is_blank(second, entries)
+    }
   }
 }

@@ -87,3 +87,57 @@ proof fn failure_has_a_ground(rule: Rule, entries: Entries) {
     }
   }
 }
+
+// In a list with no repeats, a count of two means two different names.
+proof fn counting_to_two(names: [Text], is_counted: fn(Text) -> Bool) {
+  require names.all_distinct(name => name)
+
+  claim (names.count(is_counted) >= 2) == any first in names {
+    any second in names { first != second and is_counted(first) and is_counted(second) }
+  }
+
+  if names.size > 0 { counting_to_two(names[..names.size - 1], is_counted) }
+}
+
+// Whether the truth is that of "at least one, or two, of the group's fields are filled".
+spec fn counts_the_group(truth: Truth, needed: Int, group: [Text], entries: Entries) -> Bool {
+  match needed {
+    1 => is_decided_by(truth, has_filled(group, entries), are_all_blank(group, entries))
+    2 => is_decided_by(truth, has_two_filled(group, entries), are_all_but_one_blank(group, entries))
+    else => true
+  }
+}
+
+// Counting each of a group's names once tells whether one, or two, of its fields are filled.
+proof fn counting_a_group(
+  condition: Condition,
+  needed: Int,
+  names: [Text],
+  group: [Text],
+  entries: Entries,
+) {
+  require names.all_distinct(name => name), every name: Text { names.has(name) == group.has(name) }
+  require condition is :at_least(least, conditions)
+    and least == needed
+    and conditions.size == names.size
+    and every at, name in names { conditions[at] is :filled(tested) and tested == name }
+
+  claim counts_the_group(truth_of(condition, entries), needed, group, entries)
+
+  spec certain = names.count(name => is_filled(name, entries))
+  spec possible = names.count(name => not is_blank(name, entries))
+  if condition is :at_least(_, conditions) {
+    prove conditions.count(each => truth_of(each, entries) is :yes) == certain
+    prove conditions.count(each => truth_of(each, entries) is not :no) == possible
+  }
+
+  prove (certain >= 1) == has_filled(group, entries)
+  prove (possible < 1) == are_all_blank(group, entries)
+  prove (certain >= 2) == has_two_filled(group, entries) by {
+    counting_to_two(names, name => is_filled(name, entries))
+  }
+
+  prove (possible < 2) == are_all_but_one_blank(group, entries) by {
+    counting_to_two(names, name => not is_blank(name, entries))
+  }
+}

@@ -2,7 +2,8 @@
 
 part of fieldrules
 
-// Every rule is held as the condition that breaks it.
+// Every rule is held as the condition that breaks it, so it fails if that's true, and passes if
+// that's false.
 pub type Rule { violation: Condition }
 
 pub type Verdict =
@@ -13,7 +14,11 @@ pub type Verdict =
   | undecided(fields: List<Text>)
 
 // The condition must not be true.
-pub fn Rule.excluding(take condition: Condition) -> Rule { Rule { violation: condition } }
+pub fn Rule.excluding(take condition: Condition) -> Rule {
+  claim identical(result.violation, condition)
+
+  Rule { violation: condition }
+}
 
 // The relation must hold, unless one of its fields is blank. To insist on a field, use `required`.
 pub fn Rule.compare(take left: Term, relation: Relation, right: Term) -> Rule {
@@ -39,30 +44,106 @@ pub fn Rule.precedes(first: Str, second: Str) -> Rule {
   Rule.compare(field(first), :less, field(second))
 }
 
-pub fn Rule.required(name: Str) -> Rule { Rule.excluding(blank(name)) }
+pub fn Rule.required(name: Str) -> Rule {
+  claim every entries: Entries {
+    is_decided_by(
+      truth_of(result.violation, entries),
+      is_true: is_blank(name, entries),
+      is_false: is_filled(name, entries),
+    )
+  }
 
-pub fn Rule.forbidden(name: Str) -> Rule { Rule.excluding(filled(name)) }
+  Rule.excluding(blank(name))
+}
 
-pub fn Rule.at_least_one(group: [Text]) -> Rule { Rule.excluding(:negated(filled_count(1, group))) }
+pub fn Rule.forbidden(name: Str) -> Rule {
+  claim every entries: Entries {
+    is_decided_by(
+      truth_of(result.violation, entries),
+      is_true: is_filled(name, entries),
+      is_false: is_blank(name, entries),
+    )
+  }
 
-pub fn Rule.at_most_one(group: [Text]) -> Rule { Rule.excluding(filled_count(2, group)) }
+  Rule.excluding(filled(name))
+}
+
+pub fn Rule.at_least_one(group: [Text]) -> Rule {
+  claim every entries: Entries {
+    is_decided_by(
+      truth_of(result.violation, entries),
+      is_true: are_all_blank(group, entries),
+      is_false: has_filled(group, entries),
+    )
+  }
+
+  Rule.excluding(:negated(filled_count(1, group)))
+}
+
+pub fn Rule.at_most_one(group: [Text]) -> Rule {
+  claim every entries: Entries {
+    is_decided_by(
+      truth_of(result.violation, entries),
+      is_true: has_two_filled(group, entries),
+      is_false: are_all_but_one_blank(group, entries),
+    )
+  }
+
+  Rule.excluding(filled_count(2, group))
+}
 
 pub fn Rule.exactly_one(group: [Text]) -> Rule {
+  claim every entries: Entries {
+    is_decided_by(
+      truth_of(result.violation, entries),
+      is_true: are_all_blank(group, entries) or has_two_filled(group, entries),
+      is_false: has_filled(group, entries) and are_all_but_one_blank(group, entries),
+    )
+  }
+
   Rule.excluding(any_of([:negated(filled_count(1, group)), filled_count(2, group)]))
 }
 
 pub fn Rule.all_or_none(group: [Text]) -> Rule {
+  claim every entries: Entries {
+    is_decided_by(
+      truth_of(result.violation, entries),
+      is_true: has_filled(group, entries) and has_blank(group, entries),
+      is_false: are_all_filled(group, entries) or are_all_blank(group, entries),
+    )
+  }
+
   Rule.excluding(all_of([any_of(group.map(filled)), any_of(group.map(blank))]))
 }
 
 // Applies the rule only if the condition is true. Otherwise it passes.
 pub fn Rule.when(take self, take condition: Condition) -> Rule {
+  claim every entries: Entries {
+    is_decided_by(
+      truth_of(result.violation, entries),
+      is_true: truth_of(condition, entries) is :yes and truth_of(@violation, entries) is :yes,
+      is_false: truth_of(condition, entries) is :no or truth_of(@violation, entries) is :no,
+    )
+  }
+
   Rule.excluding(all_of([condition, @violation]))
 }
 
 // A field that's listed twice counts once, or it would conflict with itself.
 fn filled_count(needed: Int, group: [Text]) -> Condition {
-  :at_least(needed, without_repeats(group).map(filled))
+  claim every entries: Entries {
+    counts_the_group(truth_of(result, entries), needed, group, entries)
+  }
+
+  names = without_repeats(group)
+  condition: Condition = :at_least(needed, names.map(filled))
+  prove every entries: Entries {
+    counts_the_group(truth_of(condition, entries), needed, group, entries)
+  } by {
+    counting_a_group(condition, needed, names, group, entries)
+  }
+
+  condition
 }
 
 fn Rule.verdict(self, entries: Entries) -> Verdict {
