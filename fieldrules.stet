@@ -4,7 +4,7 @@
 pub module
 
 part parts/entries, parts/comparisons, parts/conditions, parts/rules, parts/mistakes
-part parts/meaning, parts/intent, parts/lemmas, parts/laws
+part parts/meaning, parts/intent, parts/well_formed, parts/lemmas, parts/laws
 
 // A record's fields and the rules between them. Build it once, and check many records with it.
 pub type RuleSet { kinds: Map<Text, Kind>, rules: Map<Text, Rule> }

@@ -61,6 +61,8 @@ fn Number.from_moment(value: Moment) -> Number {
 fn Kind.read(self, input: Str) -> Entry {
   spec entered = unicode.trim(input)
 
+  claim never panics
+  claim terminates
   claim (result is :blank) == entered.is_empty()
 
   // A known entry has exactly the value that the standard library reads, and an unknown one is one

@@ -40,6 +40,8 @@ fn Rule.mistake(self, kinds: Map<Text, Kind>, nothing_known: Entries) -> Mistake
 }
 
 fn Condition.mistake(self, kinds: Map<Text, Kind>) -> Mistake? {
+  claim (result is none) == is_well_formed(self, kinds)
+
   match self {
     :filled(name) => if kinds.has(name) { none } else { :no_such_field(name) }
     :comparison(comparison) => comparison.mistake(kinds)
@@ -55,9 +57,17 @@ fn Condition.mistake(self, kinds: Map<Text, Kind>) -> Mistake? {
 }
 
 fn Comparison.mistake(self, kinds: Map<Text, Kind>) -> Mistake? {
+  claim (result is none) == is_comparable(self, kinds)
+
   // For each scale, how many more of its values are added than subtracted.
   var balances = Map<Scale, Int>()
-  for summand in @summands {
+  for at, summand in @summands {
+    invariant every earlier in @summands[..at] { scale_of(earlier.operand, kinds) is not none }
+    invariant every each: Scale {
+      balances.has(each) == has_scale(@summands[..at], kinds, each)
+        and (balances.get(each) else 0) == balance_of(@summands[..at], kinds, each)
+    }
+
     scale = match summand.operand {
       :field(name) => (kinds.get(name) else return :no_such_field(name)).scale()
       :constant(_, scale) => scale

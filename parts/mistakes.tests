@@ -71,3 +71,16 @@ test "dates, times of day and moments aren't mixed" {
   days = field("start").minus(field("start"))
   expect mistake_in(Rule.compare(field("sent").plus(days), :less, field("sent"))) == :incomparable
 }
+
+test "a difference of dates isn't mixed with times, though both cancel out" {
+  days = field("start").minus(field("start"))
+  clock = field(each("opens", "sent"))
+  expect mistake_in(Rule.compare(clock.plus(days), :less, clock)) == :incomparable
+  expect mistake_in(Rule.compare(days, :at_most, clock.minus(clock))) == :incomparable
+}
+
+test "differences of times of day and of moments are both seconds, so they can be compared" {
+  opens = field("opens")
+  sent = field("sent")
+  expect mistake_in(Rule.compare(opens.minus(opens), :at_most, sent.minus(sent))) is none
+}
