@@ -8,7 +8,9 @@ part parts/meaning, parts/intent, parts/well_formed, parts/lemmas, parts/laws
 
 // A record's fields and the rules between them. Build it once, and check many records with it.
 pub type RuleSet { kinds: Map<Text, Kind>, rules: Map<Text, Rule> }
-  claim every _, rule in @rules { not always_fails(rule) }
+  claim every _, rule in @rules {
+    is_well_formed(rule.violation, @kinds) and not always_fails(rule)
+  }
 
 pub data Report {
   // The fields that were treated as unknown. Each needs one complaint of its own.
@@ -52,6 +54,8 @@ pub fn RuleSet.new(fields: [(Text, Kind)], rules: [(Text, Rule)]) -> RuleSet
 pub fn RuleSet.check(self, record: Map<Text, Text>, rejected: [Text] = []) -> Report {
   spec read = read_entries(@kinds, record, rejected)
 
+  claim never panics except ["deep recursion"]
+  claim terminates
   claim every name: Text {
     result.invalid.has(name) == (entry_of(read, name) is :unknown)
   }
@@ -70,7 +74,10 @@ pub fn RuleSet.check(self, record: Map<Text, Text>, rejected: [Text] = []) -> Re
 
   entries = read_entries(@kinds, record, rejected)
   var verdicts = Map<Text, Verdict>()
-  for name, rule in @rules { verdicts[name] = rule.verdict(entries) }
+  for name, rule in @rules {
+    proof well_formed_can_be_evaluated(rule.violation, @kinds, entries)
+    verdicts[name] = rule.verdict(entries)
+  }
 
   Report { invalid: entries.keys().filter(name => entry_of(entries, name) is :unknown), verdicts }
 }
@@ -91,6 +98,7 @@ fn kinds_of(fields: [(Text, Kind)]) -> Map<Text, Kind> {
 }
 
 fn read_entries(kinds: Map<Text, Kind>, record: Map<Text, Text>, rejected: [Text]) -> Entries {
+  claim fit_their_kinds(result, kinds)
   claim every name: Text {
     entry_of(result, name)
       == if rejected.has(name) {

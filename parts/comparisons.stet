@@ -9,6 +9,8 @@ pub type Term { summands: List<Summand> }
   claim @summands.size > 0
 
 type Summand { operand: Operand, is_subtracted: Bool = false }
+  claim fits_its_scale(@operand)
+
 type Operand = field(Text) | constant(Value, Scale)
 
 // What a value measures, which determines what it can be compared with.
@@ -98,7 +100,11 @@ pub fn Term.minus(take self, other: Term) -> Term {
   })
 }
 
-fn Term.single(take operand: Operand) -> Term { Term { summands: [Summand { operand }] } }
+fn Term.single(take operand: Operand) -> Term {
+  proved require fits_its_scale(operand)
+
+  Term { summands: [Summand { operand }] }
+}
 
 fn Relation.holds(self, sign: Int) -> Bool {
   match self {
@@ -132,6 +138,8 @@ fn Operand.entry(self, entries: Entries) -> Entry {
 
 // A blank field makes a comparison false whatever the others hold, so it outranks an unknown one.
 fn Comparison.truth(self, entries: Entries) -> Truth {
+  proved require can_compute(self, entries)
+
   claim result == truth_of(:comparison(self), entries)
 
   operands = @summands.map(summand => summand.operand.entry(entries))
@@ -166,8 +174,11 @@ fn Comparison.field_names(self) -> List<Text> {
 
 // The whole parts and the fractions are added apart, so that no list is long enough to overflow.
 fn Comparison.sign_of_total(self, entries: Entries) -> Int {
+  proved require are_numbers(@summands, entries)
+
   spec total = total_of(@summands, entries)
 
+  claim never panics
   claim (result < 0) == (total < 0) and (result > 0) == (total > 0)
 
   var wholes: i128 = 0, fractions: i128 = 0

@@ -86,6 +86,10 @@ table opposite(truth: Truth) -> Truth {
 }
 
 fn Condition.truth(self, entries: Entries) -> Truth {
+  proved require can_evaluate(self, entries)
+
+  claim never panics except ["deep recursion"]
+  claim terminates
   claim result == truth_of(self, entries)
 
   match self {
@@ -114,6 +118,10 @@ fn Condition.truth(self, entries: Entries) -> Truth {
 // false, they're enough to decide it. If it's unknown, they're the unknown fields that it waits
 // for.
 fn Condition.grounds(self, entries: Entries) -> List<Text> {
+  proved require can_evaluate(self, entries)
+
+  claim never panics except ["deep recursion"]
+  claim terminates
   claim every name: Text { result.has(name) == is_ground(self, entries, name) }
 
   match self {

@@ -141,3 +141,30 @@ proof fn counting_a_group(
     counting_to_two(names, name => not is_blank(name, entries))
   }
 }
+
+proof fn well_formed_can_be_evaluated(
+  condition: Condition,
+  kinds: Map<Text, Kind>,
+  entries: Entries,
+) {
+  require is_well_formed(condition, kinds), fit_their_kinds(entries, kinds)
+
+  claim can_evaluate(condition, entries)
+
+  match condition {
+    :filled(_) => {}
+    :comparison(comparison) => {
+      prove every summand in comparison.summands {
+        if summand.operand.entry(entries) is :known(value) {
+          (value is :text(_)) == (scale_of(summand.operand, kinds) is some(:text))
+        }
+      }
+    }
+    :negated(inner) => well_formed_can_be_evaluated(inner, kinds, entries)
+    :at_least(_, conditions) => {
+      prove every each in conditions { can_evaluate(each, entries) } by {
+        well_formed_can_be_evaluated(each, kinds, entries)
+      }
+    }
+  }
+}

@@ -33,9 +33,12 @@ pub DeclarationError is Shown {
 
 // `nothing_known` has an unknown entry for each field.
 fn Rule.mistake(self, kinds: Map<Text, Kind>, nothing_known: Entries) -> Mistake? {
-  claim if result is none { not always_fails(self) }
+  proved require every name, _ in kinds { entry_of(nothing_known, name) is :unknown }
+
+  claim if result is none { is_well_formed(@violation, kinds) and not always_fails(self) }
 
   if @violation.mistake(kinds) is some(mistake) { return mistake }
+  proof well_formed_can_be_evaluated(@violation, kinds, nothing_known)
   if @violation.truth(nothing_known) is :yes { :always_fails } else { none }
 }
 

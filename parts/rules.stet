@@ -147,6 +147,10 @@ fn filled_count(needed: Int, group: [Text]) -> Condition {
 }
 
 fn Rule.verdict(self, entries: Entries) -> Verdict {
+  proved require can_evaluate(@violation, entries)
+
+  claim never panics except ["deep recursion"]
+  claim terminates
   claim is_verdict_of(result, self, entries)
 
   match @violation.truth(entries) {

@@ -72,3 +72,36 @@ spec fn balance_of(summands: [Summand], kinds: Map<Text, Kind>, scale: Scale) ->
 spec fn weight_of(summand: Summand, kinds: Map<Text, Kind>, scale: Scale) -> Int {
   if scale_of(summand.operand, kinds) != scale { 0 } else if summand.is_subtracted { -1 } else { 1 }
 }
+
+spec fn fits_its_scale(operand: Operand) -> Bool {
+  operand is not :constant(_, _)
+    or (operand is :constant(:text(_), _)) == (operand is :constant(_, :text))
+}
+
+// Whether each field that's known holds text or a number, as its kind says.
+spec fn fit_their_kinds(entries: Entries, kinds: Map<Text, Kind>) -> Bool {
+  every name, kind in kinds {
+    if entry_of(entries, name) is :known(value) {
+      (value is :text(_)) == (kind is :text | :choice(_))
+    }
+  }
+}
+
+// Whether evaluating the condition would never have to add up text.
+spec fn can_evaluate(condition: Condition, entries: Entries) -> Bool {
+  match condition {
+    :filled(_) => true
+    :comparison(comparison) => can_compute(comparison, entries)
+    :negated(inner) => can_evaluate(inner, entries)
+    :at_least(_, conditions) => every each in conditions { can_evaluate(each, entries) }
+  }
+}
+
+spec fn can_compute(comparison: Comparison, entries: Entries) -> Bool {
+  has_operand(comparison.summands, entries, :blank)
+    or has_operand(comparison.summands, entries, :unknown)
+    or are_numbers(comparison.summands, entries)
+    or (comparison.summands is [left, right]
+      and left.operand.entry(entries) is :known(:text(_))
+      and right.operand.entry(entries) is :known(:text(_)))
+}
