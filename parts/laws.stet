@@ -11,7 +11,6 @@ pub proof fn named_fields_are_enough(
   other: Map<Text, Text>,
   other_rejected: [Text],
 ) {
-  require rules.check(record, rejected) returns _, rules.check(other, other_rejected) returns _
   require rules.check(record, rejected).verdicts.get(rule) is some(:failed(fields))
     and every name in fields {
       other.get(name) == record.get(name) and not other_rejected.has(name)
@@ -44,7 +43,6 @@ pub proof fn verdicts_survive_correction(
   corrected: Map<Text, Text>,
   still_rejected: [Text],
 ) {
-  require rules.check(record, rejected) returns _, rules.check(corrected, still_rejected) returns _
   require every name: Text {
     rules.check(record, rejected).invalid.has(name)
       or (corrected.get(name) == record.get(name) and not still_rejected.has(name))
@@ -80,8 +78,6 @@ pub proof fn only_known_fields_are_blamed(
   record: Map<Text, Text>,
   rejected: [Text],
 ) {
-  require rules.check(record, rejected) returns _
-
   spec report = rules.check(record, rejected)
 
   claim if report.verdicts.get(rule) is some(:failed(fields)) {
@@ -114,8 +110,6 @@ pub proof fn no_field_is_named_twice(
   record: Map<Text, Text>,
   rejected: [Text],
 ) {
-  require rules.check(record, rejected) returns _
-
   spec report = rules.check(record, rejected)
 
   claim report.invalid.all_distinct(name => name)
@@ -137,10 +131,8 @@ pub proof fn order_changes_nothing(
 
   claim if RuleSet.new(fields, rules) returns first
       and RuleSet.new(fields, reordered) returns second {
-    if first.check(record, rejected) returns report
-        and second.check(record, rejected) returns other {
-      report.verdicts.get(rule) == other.verdicts.get(rule)
-    }
+    first.check(record, rejected).verdicts.get(rule)
+      == second.check(record, rejected).verdicts.get(rule)
   }
 
   if RuleSet.new(fields, rules) returns first and RuleSet.new(fields, reordered) returns second {
