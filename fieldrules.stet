@@ -8,9 +8,7 @@ part parts/meaning, parts/intent, parts/well_formed, parts/lemmas, parts/laws
 
 // A record's fields and the rules between them. Build it once, and check many records with it.
 pub type RuleSet { kinds: Map<Text, Kind>, rules: Map<Text, Rule> }
-  claim every _, rule in @rules {
-    is_well_formed(rule.violation, @kinds) and not always_fails(rule)
-  }
+  claim every _, rule in @rules { is_acceptable(rule, @kinds) }
 
 pub data Report {
   // The fields that were treated as unknown. Each needs one complaint of its own.
@@ -22,6 +20,13 @@ pub data Report {
 // Takes the name and kind of each field, and the name of each rule with the rule itself.
 pub fn RuleSet.new(fields: [(Text, Kind)], rules: [(Text, Rule)]) -> RuleSet
     fails DeclarationError {
+  claim never panics except ["deep recursion"]
+  claim terminates
+  claim succeeds
+    == (kinds_of(fields) returns declared
+      and rules.all_distinct(named => named.0)
+      and every (_, rule) in rules { is_acceptable(rule, declared) })
+
   claim if succeeds { identical(result.kinds, kinds_of(fields)) }
   claim if succeeds {
     every (name, rule) in rules { identical(result.rules.get(name), some(rule)) }
@@ -36,7 +41,11 @@ pub fn RuleSet.new(fields: [(Text, Kind)], rules: [(Text, Rule)]) -> RuleSet
   kinds = kinds_of(fields)
   nothing_known: Entries = Map.of(kinds.keys(), name => (name, :unknown))
   var named_rules = Map<Text, Rule>()
-  for (name, rule) in rules {
+  for at, (name, rule) in rules {
+    invariant every each: Text {
+      named_rules.has(each) == any (earlier, _) in rules[..at] { earlier == each }
+    }
+
     if named_rules.has(name) { fail DeclarationError { name, mistake: :duplicate_rule } }
     if rule.mistake(kinds, nothing_known) is some(mistake) {
       fail DeclarationError { name, mistake }
@@ -88,8 +97,23 @@ pub fn Report.is_valid(self) -> Bool {
 }
 
 fn kinds_of(fields: [(Text, Kind)]) -> Map<Text, Kind> {
+  claim succeeds == fields.all_distinct(named => named.0)
+  claim if succeeds {
+    every (name, kind) in fields { result.get(name) == kind }
+  }
+
+  claim if succeeds {
+    every name, _ in result {
+      any (declared, _) in fields { declared == name }
+    }
+  }
+
   var kinds = Map<Text, Kind>()
-  for (name, kind) in fields {
+  for at, (name, kind) in fields {
+    invariant every each: Text {
+      kinds.has(each) == any (earlier, _) in fields[..at] { earlier == each }
+    }
+
     if kinds.has(name) { fail DeclarationError { name, mistake: :duplicate_field } }
     kinds[name] = kind
   }

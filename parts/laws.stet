@@ -118,6 +118,19 @@ pub proof fn no_field_is_named_twice(
   }
 }
 
+// If one order of the rules is accepted, so is every other.
+pub proof fn any_order_is_accepted(
+  fields: [(Text, Kind)],
+  rules: [(Text, Rule)],
+  reordered: [(Text, Rule)],
+) {
+  require is_permutation(rules, reordered)
+
+  claim (RuleSet.new(fields, rules) succeeds) == (RuleSet.new(fields, reordered) succeeds)
+
+  permutation_distinct(rules, reordered, named => named.0)
+}
+
 // Reordering the rules changes no verdict, and none of the fields that a verdict names.
 pub proof fn order_changes_nothing(
   fields: [(Text, Kind)],

@@ -168,3 +168,45 @@ proof fn well_formed_can_be_evaluated(
     }
   }
 }
+
+proof fn grounds_are_declared(
+  condition: Condition,
+  kinds: Map<Text, Kind>,
+  entries: Entries,
+  name: Text,
+) {
+  claim if is_well_formed(condition, kinds) and is_ground(condition, entries, name) {
+    kinds.has(name)
+  }
+
+  match condition {
+    :filled(_) | :comparison(_) => {}
+    :negated(inner) => grounds_are_declared(inner, kinds, entries, name)
+    :at_least(_, conditions) => {
+      prove every each in conditions {
+        if is_well_formed(each, kinds) and is_ground(each, entries, name) { kinds.has(name) }
+      } by {
+        grounds_are_declared(each, kinds, entries, name)
+      }
+    }
+  }
+}
+
+// A rule that fails with every field unknown has no grounds, and so it fails in every record.
+proof fn failing_with_nothing_known(rule: Rule, kinds: Map<Text, Kind>, nothing_known: Entries) {
+  require is_well_formed(rule.violation, kinds)
+  require every name, _ in kinds { entry_of(nothing_known, name) is :unknown }
+
+  claim always_fails(rule) == (truth_of(rule.violation, nothing_known) is :yes)
+
+  if truth_of(rule.violation, nothing_known) is :yes {
+    prove every name: Text { not is_ground(rule.violation, nothing_known, name) } by {
+      grounds_are_declared(rule.violation, kinds, nothing_known, name)
+      grounds_match_truth(rule.violation, nothing_known, name)
+    }
+
+    prove every other: Entries { truth_of(rule.violation, other) is :yes } by {
+      grounds_are_enough(rule.violation, nothing_known, other)
+    }
+  }
+}

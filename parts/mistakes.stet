@@ -35,14 +35,17 @@ pub DeclarationError is Shown {
 fn Rule.mistake(self, kinds: Map<Text, Kind>, nothing_known: Entries) -> Mistake? {
   proved require every name, _ in kinds { entry_of(nothing_known, name) is :unknown }
 
-  claim if result is none { is_well_formed(@violation, kinds) and not always_fails(self) }
+  claim (result is none) == is_acceptable(self, kinds)
 
   if @violation.mistake(kinds) is some(mistake) { return mistake }
   proof well_formed_can_be_evaluated(@violation, kinds, nothing_known)
+  proof failing_with_nothing_known(self, kinds, nothing_known)
   if @violation.truth(nothing_known) is :yes { :always_fails } else { none }
 }
 
 fn Condition.mistake(self, kinds: Map<Text, Kind>) -> Mistake? {
+  claim never panics except ["deep recursion"]
+  claim terminates
   claim (result is none) == is_well_formed(self, kinds)
 
   match self {

@@ -2,6 +2,10 @@
 
 part of fieldrules
 
+spec fn is_acceptable(rule: Rule, kinds: Map<Text, Kind>) -> Bool {
+  is_well_formed(rule.violation, kinds) and not always_fails(rule)
+}
+
 spec fn is_well_formed(condition: Condition, kinds: Map<Text, Kind>) -> Bool {
   match condition {
     :filled(name) => kinds.has(name)
