@@ -28,6 +28,7 @@ pub fn RuleSet.new(fields: [(Text, Kind)], rules: [(Text, Rule)]) -> RuleSet
       and every (_, rule) in rules { is_acceptable(rule, declared) })
 
   claim if succeeds { identical(result.kinds, kinds_of(fields)) }
+  claim if succeeds { are_kinds_of(result.kinds, fields) }
   claim if succeeds {
     every (name, rule) in rules { identical(result.rules.get(name), some(rule)) }
   }
@@ -93,20 +94,14 @@ pub fn RuleSet.check(self, record: Map<Text, Text>, rejected: [Text] = []) -> Re
 
 // Returns true if no entry is invalid and every rule passed.
 pub fn Report.is_valid(self) -> Bool {
+  claim result == (@invalid.size == 0 and every _, verdict in @verdicts { verdict is :passed })
+
   @invalid.is_empty() and @verdicts.all((_, verdict) => verdict is :passed)
 }
 
 fn kinds_of(fields: [(Text, Kind)]) -> Map<Text, Kind> {
   claim succeeds == fields.all_distinct(named => named.0)
-  claim if succeeds {
-    every (name, kind) in fields { result.get(name) == kind }
-  }
-
-  claim if succeeds {
-    every name, _ in result {
-      any (declared, _) in fields { declared == name }
-    }
-  }
+  claim if succeeds { are_kinds_of(result, fields) }
 
   var kinds = Map<Text, Kind>()
   for at, (name, kind) in fields {

@@ -35,3 +35,15 @@ test "a field that isn't declared is ignored, unless the caller rejected it" {
 test "with no fields and no rules, any record is valid" (record: Map<Text, Text>) {
   expect RuleSet.new([], []).check(record).is_valid()
 }
+
+test "one failed rule makes a record invalid, wherever it comes" {
+  no_contact = signup().check(Map.of_pairs([("born", "1990-04-01")]))
+  no_birthday = signup().check(Map.of_pairs([("phone", "1")]))
+  expect not no_contact.is_valid() and no_contact.invalid == []
+  expect not no_birthday.is_valid() and no_birthday.invalid == []
+}
+
+test "a field that the caller rejected is unknown even if it's blank" {
+  report = signup().check(Map.of_pairs([("phone", "1")]), rejected: ["born"])
+  expect report.invalid == ["born"] and report.verdicts["birthday"] == :undecided(["born"])
+}

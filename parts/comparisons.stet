@@ -81,6 +81,7 @@ pub fn moment(value: Moment) -> Term {
 }
 
 pub fn Term.plus(take self, take other: Term) -> Term {
+  claim result.summands == @summands + other.summands
   claim every entries: Entries {
     quantity_of(result, entries) == added(quantity_of(self, entries), quantity_of(other, entries))
   }

@@ -118,6 +118,74 @@ pub proof fn no_field_is_named_twice(
   }
 }
 
+// A record is valid just when every entry is valid and it keeps every rule that was declared. So
+// one that breaks a rule is never reported as valid, and a good one is never turned away.
+pub proof fn valid_means_every_rule_is_kept(
+  fields: [(Text, Kind)],
+  rules: [(Text, Rule)],
+  record: Map<Text, Text>,
+  rejected: [Text],
+) {
+  claim if RuleSet.new(fields, rules) returns accepted {
+    entries = read_entries(accepted.kinds, record, rejected)
+    accepted.check(record, rejected).is_valid()
+      == (rejected.size == 0
+        and every (name, kind) in fields { kind.read(record.get(name) else "") is not :unknown }
+        and every (_, rule) in rules { truth_of(rule.violation, entries) is :no })
+  }
+
+  if RuleSet.new(fields, rules) returns accepted {
+    spec entries = read_entries(accepted.kinds, record, rejected)
+    spec report = accepted.check(record, rejected)
+    if rejected.first() is some(name) { prove report.invalid.has(name) }
+    if report.invalid.first() is some(name) { prove entry_of(entries, name) is :unknown }
+    prove (report.invalid.size == 0)
+      == (rejected.size == 0
+        and every (name, kind) in fields { kind.read(record.get(name) else "") is not :unknown })
+    prove (every _, verdict in report.verdicts { verdict is :passed })
+      == every _, rule in accepted.rules { truth_of(rule.violation, entries) is :no }
+    prove (every _, rule in accepted.rules { truth_of(rule.violation, entries) is :no })
+      == every (_, rule) in rules { truth_of(rule.violation, entries) is :no }
+  }
+}
+
+// This follows one rule all the way from the text that was entered, in the calendar's own terms:
+// whatever else is declared, a record isn't valid if it ends before it starts, or on the same day.
+pub proof fn a_valid_record_has_its_dates_in_order(
+  fields: [(Text, Kind)],
+  rules: [(Text, Rule)],
+  record: Map<Text, Text>,
+  rejected: [Text],
+  start: Text,
+  end: Text,
+) {
+  require fields.has((start, :date)), fields.has((end, :date))
+  require any (_, rule) in rules { identical(rule, Rule.precedes(start, end)) }
+
+  claim if RuleSet.new(fields, rules) returns accepted
+      and accepted.check(record, rejected).is_valid()
+      and time.Date.parse(unicode.trim(record.get(start) else "")) is some(first)
+      and time.Date.parse(unicode.trim(record.get(end) else "")) is some(last) {
+    first.day_number() < last.day_number()
+  }
+
+  valid_means_every_rule_is_kept(fields, rules, record, rejected)
+  if RuleSet.new(fields, rules) returns accepted
+      and accepted.check(record, rejected).is_valid()
+      and time.Date.parse(unicode.trim(record.get(start) else "")) is some(first)
+      and time.Date.parse(unicode.trim(record.get(end) else "")) is some(last) {
+    spec entries = read_entries(accepted.kinds, record, rejected)
+    prove accepted.kinds.get(start) == :date and accepted.kinds.get(end) == :date
+    prove entry_of(entries, start) == Kind.date.read(record.get(start) else "")
+    prove entry_of(entries, end) == Kind.date.read(record.get(end) else "")
+    prove entry_of(entries, start) is :known(:number(value))
+      and exact(value) == first.day_number() * one
+    prove entry_of(entries, end) is :known(:number(value))
+      and exact(value) == last.day_number() * one
+    prove truth_of(Rule.precedes(start, end).violation, entries) is :no
+  }
+}
+
 // If one order of the rules is accepted, so is every other.
 pub proof fn any_order_is_accepted(
   fields: [(Text, Kind)],
@@ -150,6 +218,46 @@ pub proof fn order_changes_nothing(
 
   if RuleSet.new(fields, rules) returns first and RuleSet.new(fields, reordered) returns second {
     prove identical(first.rules.get(rule), second.rules.get(rule))
+  }
+}
+
+// The builders' claims say nothing of sides that are incomparable. No accepted comparison has
+// those.
+pub proof fn accepted_sides_are_comparable(
+  left: Term,
+  relation: Relation,
+  right: Term,
+  kinds: Map<Text, Kind>,
+  record: Map<Text, Text>,
+  rejected: [Text],
+) {
+  require is_well_formed(compare(left, relation, right), kinds)
+    or is_well_formed(Rule.compare(left, relation, right).violation, kinds)
+
+  spec entries = read_entries(kinds, record, rejected)
+
+  claim outcome_of(quantity_of(left, entries), relation, quantity_of(right, entries))
+    is not :incomparable
+
+  spec difference = left.minus(right)
+  spec tested = if is_well_formed(compare(left, relation, right), kinds) {
+    relation
+  } else {
+    complement(relation)
+  }
+
+  spec comparison = Comparison { summands: difference.summands, relation: tested }
+  prove is_comparable(comparison, kinds)
+  well_formed_can_be_evaluated(:comparison(comparison), kinds, entries)
+  prove quantity_of(difference, entries)
+    == subtracted(quantity_of(left, entries), quantity_of(right, entries))
+  if quantity_of(difference, entries) is :meaningless {
+    prove difference.summands.size == 2 and left.summands.size == 1 and right.summands.size == 1
+    prove difference.summands[0].operand == left.summands[0].operand
+      and difference.summands[1].operand == right.summands[0].operand
+    prove quantity_of(left, entries) is :text(_) and quantity_of(right, entries) is :text(_)
+    prove scale_of(difference.summands[0].operand, kinds) is some(:text)
+    prove relation is :equal | :not_equal
   }
 }
 

@@ -2,6 +2,13 @@
 
 part of fieldrules
 
+// Whether the map has the kind of each declared field, and nothing else.
+spec fn are_kinds_of(kinds: Map<Text, Kind>, fields: [(Text, Kind)]) -> Bool {
+  (every (name, kind) in fields { kinds.get(name) == kind }) and every name, _ in kinds {
+    any (declared, _) in fields { declared == name }
+  }
+}
+
 spec fn is_acceptable(rule: Rule, kinds: Map<Text, Kind>) -> Bool {
   is_well_formed(rule.violation, kinds) and not always_fails(rule)
 }
