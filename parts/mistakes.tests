@@ -84,3 +84,25 @@ test "differences of times of day and of moments are both seconds, so they can b
   sent = field("sent")
   expect mistake_in(Rule.compare(opens.minus(opens), :at_most, sent.minus(sent))) is none
 }
+
+test "an error names the rule that has the mistake, and not one beside it" {
+  good = Rule.required("note")
+  expect RuleSet.new(fields, [
+    ("before", good),
+    ("bad", Rule.precedes("note", "start")),
+    ("after", good),
+  ]) fails DeclarationError { name: "bad", mistake: :incomparable }
+}
+
+fn message_for(mistake: Mistake) -> Text {
+  error = DeclarationError { name: "x", mistake }
+  "{error}"
+}
+
+test message_for {
+  :duplicate_field                   => "two fields are named 'x'"
+  :duplicate_rule                    => "two rules are named 'x'"
+  :incomparable                      => "rule 'x' compares things that can't be compared"
+  :impossible_value("size", "lrage") => "rule 'x' tests 'size' for 'lrage', which it can't hold"
+  :always_fails                      => "rule 'x' fails whatever the record holds"
+}

@@ -1,6 +1,9 @@
 // Declares comparisons between fields of any kinds. Most are mistakes, and the rest have to work.
 
-import fieldrules { Kind, Relation, Rule, RuleSet, Term, field, number, text }
+import fieldrules {
+  Kind, Relation, Rule, RuleSet, Term, amount, date, field, moment, number, text, time_of_day,
+}
+import time
 
 type Operand = first_field | second_field | some_number | some_text
 type Side = single(Operand) | sum(Operand, Operand) | difference(Operand, Operand)
@@ -55,4 +58,35 @@ test "any text can be read as any kind" (kind: Kind, input: Text) {
   rules = RuleSet.new([("entry", kind)], [("rule", Rule.required("entry"))])
   report = rules.check(Map.of_pairs([("entry", input)]))
   expect (report.verdicts["rule"] is :undecided(_)) == (report.invalid == ["entry"])
+}
+
+type Usd = Decimal(2)
+
+// Returns the kinds of field that can be compared with the constant.
+fn kinds_comparable_with(constant: Term) -> List<Kind> {
+  kinds.filter(kind => {
+    _ = RuleSet.new(
+      [("entry", kind)],
+      [("rule", Rule.compare(field("entry"), :equal, constant))],
+    ) catch e {
+      expect e.mistake == :incomparable
+      return false
+    }
+
+    true
+  })
+}
+
+test "each constant can be compared with its own kinds of field, and no others" {
+  expect kinds_comparable_with(text("7")) == [:text, :choice(["7"])]
+  expect kinds_comparable_with(each(number(7), amount(Usd.units(7)))) == [:integer, :decimal(18)]
+  expect kinds_comparable_with(date(time.Date { year: 2027, month: 3, day: 5 })) == [:date]
+  expect kinds_comparable_with(time_of_day(time.TimeOfDay {
+    hour: 9,
+    minute: 30,
+    second: 0,
+    ms: 0,
+  })) == [:time_of_day]
+
+  expect kinds_comparable_with(moment(Moment.epoch())) == [:moment]
 }
