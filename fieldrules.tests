@@ -47,3 +47,35 @@ test "a field that the caller rejected is unknown even if it's blank" {
   report = signup().check(Map.of_pairs([("phone", "1")]), rejected: ["born"])
   expect report.invalid == ["born"] and report.verdicts["birthday"] == :undecided(["born"])
 }
+
+test "verdicts come in the order that the rules were declared" (ranks: [u8; 5]) {
+  names = List.filled_by(5, at => at).sorted_by(at => ranks[at]).map(at => "rule {at}")
+  rules = RuleSet.new([("a", :text)], names.map(name => (name, Rule.required("a"))))
+  expect rules.check(Map()).verdicts.keys() == names
+}
+
+test "a rule can be nested 1,000 deep" {
+  var rule = Rule.required("b")
+  for _ in 0..1000 { rule = rule.when(filled("a")) }
+  rules = RuleSet.new([("a", :integer), ("b", :text)], [("deep", rule)])
+  expect rules.check(Map.of_pairs([("a", "1")])).verdicts["deep"] == :failed(["a", "b"])
+  expect rules.check(Map.of_pairs([("a", "?")])).verdicts["deep"] == :undecided(["a"])
+  expect rules.check(Map()).is_valid()
+}
+
+test "one fault among 10,000 fields is found, and only that field is blamed" {
+  names = List.filled_by(10_000, at => "field {at}")
+  rules = RuleSet.new(
+    names.map(name => (name, Kind.integer)),
+    [("any", Rule.at_least_one(names)), ("together", Rule.all_or_none(names))]
+      + names.map(name => (name, Rule.required(name))),
+  )
+
+  var record = Map.of(names, name => (name, Text("1")))
+  expect rules.check(record).is_valid()
+  record["field 9999"] = "1o"
+  report = rules.check(record)
+  expect report.invalid == ["field 9999"]
+    and report.verdicts["together"] == :undecided(["field 9999"])
+  expect report.verdicts.count((_, verdict) => verdict is not :passed) == 2
+}
