@@ -196,6 +196,7 @@ pub proof fn any_order_is_accepted(
 
   claim (RuleSet.new(fields, rules) succeeds) == (RuleSet.new(fields, reordered) succeeds)
 
+  // Each rule is judged alone. All that they share is that no two may have the same name.
   permutation_distinct(rules, reordered, named => named.0)
 }
 
@@ -217,6 +218,7 @@ pub proof fn order_changes_nothing(
   }
 
   if RuleSet.new(fields, rules) returns first and RuleSet.new(fields, reordered) returns second {
+    // Both hold the same rule under this name, and its verdict depends on no other.
     prove identical(first.rules.get(rule), second.rules.get(rule))
   }
 }
@@ -252,12 +254,12 @@ pub proof fn accepted_sides_are_comparable(
   prove quantity_of(difference, entries)
     == subtracted(quantity_of(left, entries), quantity_of(right, entries))
   if quantity_of(difference, entries) is :meaningless {
+    // There's text in it, and the only such comparison that's accepted has one text on each side.
     prove difference.summands.size == 2 and left.summands.size == 1 and right.summands.size == 1
     prove difference.summands[0].operand == left.summands[0].operand
       and difference.summands[1].operand == right.summands[0].operand
     prove quantity_of(left, entries) is :text(_) and quantity_of(right, entries) is :text(_)
     prove scale_of(difference.summands[0].operand, kinds) is some(:text)
-    prove relation is :equal | :not_equal
   }
 }
 

@@ -154,6 +154,7 @@ proof fn well_formed_can_be_evaluated(
   match condition {
     :filled(_) => {}
     :comparison(comparison) => {
+      // An operand holds text just when its scale is text, and text is never accepted in a sum.
       prove every summand in comparison.summands {
         if summand.operand.entry(entries) is :known(value) {
           (value is :text(_)) == (scale_of(summand.operand, kinds) is some(:text))
