@@ -82,17 +82,40 @@ field twice, as `any_of([filled("a"), blank("a")])` does, may be undecided even 
 correction would give the same verdict.
 
 ## What's proved
-These hold for any rule set and any record, whenever `check` returns (parts/laws.stet):
+These hold for any accepted rule set and any record (parts/laws.stet):
 - A failure names at least one field and no invalid one. The rule still fails in any record where
-  those fields are unchanged. So no rule fails on account of an unknown value alone.
+  those fields are unchanged and not rejected. So no rule fails on account of an unknown value alone.
 - A failed rule still fails, and a passed one still passes, however the invalid fields are corrected
   or cleared.
-- If two orders of the same rules are both accepted, each rule gets the same verdict from both.
 - An undecided rule names at least one field, and only invalid ones.
+- Neither a verdict nor `report.invalid` names a field twice.
+- If one order of the rules is accepted, so is every other, and each rule gets the same verdict.
+- `is_valid` is true just when nothing is rejected, no entry is invalid and every declared rule
+  passes. So a record that breaks a rule is never valid, and a good one is never turned away.
 
-Conditions are also proved to follow Kleene's three-valued logic, and sums to be exact
-(parts/meaning.stet).
+Those verdicts are about the rule that you wrote:
+- Each rule in the table fails when the table says, and is also proved to pass or be undecided when
+  it should. That's claimed on each builder of a rule, a condition or a side, so it covers any
+  nesting. Conditions follow Kleene's logic, and sums are exact (parts/intent.stet,
+  parts/meaning.stet).
+- An entry has exactly the value that Stet's own parser for its kind reads, down to a moment's
+  microseconds, and it's invalid just when that parser refuses it (parts/entries.stet).
+- `RuleSet.new` accepts every declaration that has none of the mistakes listed above, and no other.
+  So days are never mixed with seconds, and text is never added or ordered (parts/well_formed.stet).
+- `RuleSet.new` and `check` end, and don't panic unless they run out of stack or memory.
 
-These are only tested: reading an entry by its kind, that each rule in the table means what it says
-(against a two-valued model), `is_valid`, which declarations are refused, and that `check` doesn't
-panic on an accepted one.
+### Where the proofs stop
+- The stack limits how deeply conditions can be nested. A depth of 1,000 is tested. The time to name
+  a verdict's fields grows with the square of the depth.
+- Which text counts as a number, a date or a time is up to Stet's parsers, and is only tested here,
+  by examples.
+- That a constant goes with the kinds in the table of fields, as `date(d)` does with `:date`, is only
+  tested. The proof about `RuleSet.new` takes that as given.
+- `amount` is generic. It's proved for a Decimal with two places, and the conversion that it calls is
+  proved for every number of places.
+- Which mistake and name a `DeclarationError` reports, its message, and the order of a report's
+  verdicts and fields are only tested.
+
+Separately from the proofs, generated rules are tested against a two-valued model
+(tests/model.tests), and generated sums of numbers, dates and times against plain arithmetic
+(tests/sums.tests).
