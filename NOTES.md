@@ -22,8 +22,8 @@
   rounded.
 - A time of day is read to the millisecond and a moment to the microsecond. Finer digits are dropped.
 - Times of day don't wrap at midnight, so 23:00 doesn't precede 01:00.
-- One comparison can't mix dates with times, since it would take days for seconds. A difference of
-  times of day can be used beside moments, and the reverse, since both are seconds.
+- One comparison can't mix dates with times, since it would take days for seconds. A difference
+  of times of day can be used beside moments, and the reverse, since both are seconds.
 - A field that's listed twice in a group counts once.
 - A field of the record that isn't declared is ignored. If the caller rejects it, it's still reported
   as invalid.

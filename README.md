@@ -84,7 +84,8 @@ correction would give the same verdict.
 ## What's proved
 These hold for any accepted rule set and any record (parts/laws.stet):
 - A failure names at least one field and no invalid one. The rule still fails in any record where
-  those fields are unchanged and not rejected. So no rule fails on account of an unknown value alone.
+  those fields are unchanged and not rejected. So no rule fails on account of an unknown value
+  alone.
 - A failed rule still fails, and a passed one still passes, however the invalid fields are corrected
   or cleared.
 - An undecided rule names at least one field, and only invalid ones.
@@ -98,8 +99,9 @@ Those verdicts are about the rule that you wrote:
   it should. That's claimed on each builder of a rule, a condition or a side, so it covers any
   nesting. Conditions follow Kleene's logic, and sums are exact (parts/intent.stet,
   parts/meaning.stet).
-- An entry has exactly the value that Stet's own parser for its kind reads, down to a moment's
-  microseconds, and it's invalid just when that parser refuses it (parts/entries.stet).
+- A number, a date or a time has exactly the value that Stet's own parser reads, down to a moment's
+  microseconds. Unless it's blank or rejected, it's invalid just when that parser refuses it, and a
+  choice just when it isn't an option (parts/entries.stet).
 - `RuleSet.new` accepts every declaration that has none of the mistakes listed above, and no other.
   So days are never mixed with seconds, and text is never added or ordered (parts/well_formed.stet).
 - `RuleSet.new` and `check` end, and don't panic unless they run out of stack or memory.
@@ -109,10 +111,10 @@ Those verdicts are about the rule that you wrote:
   a verdict's fields grows with the square of the depth.
 - Which text counts as a number, a date or a time is up to Stet's parsers, and is only tested here,
   by examples.
-- That a constant goes with the kinds in the table of fields, as `date(d)` does with `:date`, is only
-  tested. The proof about `RuleSet.new` takes that as given.
-- `amount` is generic. It's proved for a Decimal with two places, and the conversion that it calls is
-  proved for every number of places.
+- That a constant goes with the kinds in the table of fields, as `date(d)` does with `:date`, is
+  only tested. The proof about `RuleSet.new` takes that as given.
+- `amount` is generic. It's proved for a Decimal with two places, and the conversion that it calls
+  is proved for every number of places.
 - Which mistake and name a `DeclarationError` reports, its message, and the order of a report's
   verdicts and fields are only tested.
 
