@@ -79,3 +79,12 @@ test "one fault among 10,000 fields is found, and only that field is blamed" {
     and report.verdicts["together"] == :undecided(["field 9999"])
   expect report.verdicts.count((_, verdict) => verdict is not :passed) == 2
 }
+
+test "an option can be chosen even if it was declared with spaces around it" {
+  fields: [(Text, Kind)] = [("payer", :choice(["guest", " firm"])), ("vat_id", :text)]
+  record = Map<Text, Text>.of_pairs([("payer", each(" firm", "firm"))])
+  expect RuleSet.new(fields, []).check(record).is_valid()
+
+  rules = RuleSet.new(fields, [("vat", Rule.required("vat_id").when(equals("payer", "firm")))])
+  expect rules.check(record).verdicts["vat"] == :failed(["payer", "vat_id"])
+}
