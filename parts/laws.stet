@@ -149,6 +149,24 @@ pub proof fn valid_means_every_rule_is_kept(
   }
 }
 
+// A user who enters one of a field's options, just as it was declared, is never told that it's
+// invalid, unless the caller rejected it.
+pub proof fn every_option_can_be_chosen(
+  fields: [(Text, Kind)],
+  rules: [(Text, Rule)],
+  record: Map<Text, Text>,
+  rejected: [Text],
+  name: Text,
+  options: List<Text>,
+) {
+  require fields.has((name, :choice(options))), not rejected.has(name)
+  require record.get(name) is some(entered) and options.has(entered)
+
+  claim if RuleSet.new(fields, rules) returns accepted {
+    not accepted.check(record, rejected).invalid.has(name)
+  }
+}
+
 // This follows one rule all the way from the text that was entered, in the calendar's own terms:
 // whatever else is declared, a record isn't valid if it ends before it starts, or on the same day.
 pub proof fn a_valid_record_has_its_dates_in_order(
