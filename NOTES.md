@@ -18,6 +18,7 @@
 ## Other rules
 - Spaces around an entry are ignored, except in free text. Text and choices are compared exactly,
   including their case.
+- Spaces around an option are ignored too, so a rule tests for the option `" firm"` as `"firm"`.
 - A number is invalid if it doesn't fit in an Int, counted in units of its last place. It's never
   rounded.
 - A time of day is read to the millisecond and a moment to the microsecond. Finer digits are dropped.

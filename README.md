@@ -89,6 +89,7 @@ These hold for any accepted rule set and any record (parts/laws.stet):
 - A failed rule still fails, and a passed one still passes, however the invalid fields are corrected
   or cleared.
 - An undecided rule names at least one field, and only invalid ones.
+- An option that's entered just as it was declared is never invalid, unless you reject it.
 - Neither a verdict nor `report.invalid` names a field twice.
 - If one order of the rules is accepted, so is every other, and each rule gets the same verdict.
 - `is_valid` is true just when nothing is rejected, no entry is invalid and every declared rule
@@ -101,7 +102,7 @@ Those verdicts are about the rule that you wrote:
   parts/meaning.stet).
 - A number, a date or a time has exactly the value that Stet's own parser reads, down to a moment's
   microseconds. Unless it's blank or rejected, it's invalid just when that parser refuses it, and a
-  choice just when it isn't an option (parts/entries.stet).
+  choice just when it isn't an option, ignoring spaces around either (parts/entries.stet).
 - `RuleSet.new` accepts every declaration that has none of the mistakes listed above, and no other.
   So days are never mixed with seconds, and text is never added or ordered (parts/well_formed.stet).
 - `RuleSet.new` and `check` end, and don't panic unless they run out of stack or memory.

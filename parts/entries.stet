@@ -69,7 +69,7 @@ fn Kind.read(self, input: Str) -> Entry {
   // that it can't read.
   claim result is :blank or match self {
     :text => result is :known(:text(kept)) and kept == input
-    :choice(options) => if any option in options { option == entered } {
+    :choice(options) => if any option in options { unicode.trim(option) == entered } {
       result is :known(:text(chosen)) and chosen == entered
     } else {
       result is :unknown
@@ -93,7 +93,12 @@ fn Kind.read(self, input: Str) -> Entry {
 fn Kind.parse(self, input: Str) -> Value? {
   match self {
     :text => :text(input)
-    :choice(options) => if options.any(option => option == input) { :text(input) } else { none }
+    // The entry has lost the spaces around it, so an option that kept its own could never match.
+    :choice(options) => if options.any(option => unicode.trim(option) == input) {
+      :text(input)
+    } else {
+      none
+    }
     :integer => :number(Number { whole: try input.to_int() })
     :decimal(places) => :number(Number.from_units(try decimal.read_entered(input, places), places))
     :date => :number(Number.from_date(try time.Date.parse(input)))
