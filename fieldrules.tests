@@ -1,3 +1,5 @@
+import tasks
+
 fn signup() -> RuleSet {
   RuleSet.new(
     [("email", :text), ("phone", :integer), ("born", :date)],
@@ -87,4 +89,14 @@ test "an option can be chosen even if it was declared with spaces around it" {
 
   rules = RuleSet.new(fields, [("vat", Rule.required("vat_id").when(equals("payer", "firm")))])
   expect rules.check(record).verdicts["vat"] == :failed(["payer", "vat_id"])
+}
+
+test "a rule that's joined one condition at a time is quick to check" {
+  names = List.filled_by(10_000, at => "field {at}")
+  var any_filled = any_of([])
+  for name in names { any_filled = any_of([any_filled, filled(name)]) }
+  rule = Rule.excluding(:negated(any_filled))
+  rules = RuleSet.new(names.map(name => (name, Kind.text)), [("rule", rule)])
+  report = tasks.isolated(limits: tasks.Limits { cpu: :total(500ms) }, () => rules.check(Map()))
+  expect report.verdicts["rule"] == :failed(names)
 }
