@@ -108,8 +108,9 @@ Those verdicts are about the rule that you wrote:
 - `RuleSet.new` and `check` end, and don't panic unless they run out of stack or memory.
 
 ### Where the proofs stop
-- The stack limits how deeply conditions can be nested. A depth of 1,000 is tested. The time to name
-  a verdict's fields grows with the square of the depth.
+- The stack limits how deeply conditions can be nested. A depth of 10,000 is tested.
+- That the work grows in proportion to a rule's size, however it's nested, is only tested
+  (tests/growth.tests).
 - Which text counts as a number, a date or a time is up to Stet's parsers, and is only tested here,
   by examples.
 - That a constant goes with the kinds in the table of fields, as `date(d)` does with `:date`, is

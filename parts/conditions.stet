@@ -11,6 +11,10 @@ pub type Condition =
 
 type Truth = yes | no | unknown
 
+// A condition's truth, and the evaluation of each condition that's directly inside it. Those are
+// kept so that the grounds can be found without evaluating anything again.
+type Evaluation { truth: Truth, parts: List<Evaluation> = [] }
+
 pub fn filled(name: Str) -> Condition {
   claim every entries: Entries {
     is_decided_by(
@@ -85,54 +89,64 @@ table opposite(truth: Truth) -> Truth {
   :unknown => :unknown
 }
 
-fn Condition.truth(self, entries: Entries) -> Truth {
+fn Condition.evaluate(self, entries: Entries) -> Evaluation {
   proved require can_evaluate(self, entries)
 
   claim never panics except ["deep recursion"]
   claim terminates
-  claim result == truth_of(self, entries)
+  claim is_evaluation_of(result, self, entries)
 
   match self {
-    :filled(name) => match entry_of(entries, name) {
-      :known(_) => :yes
-      :blank => :no
-      // An invalid entry might be corrected by clearing it, so it can't count as filled.
-      :unknown => :unknown
+    :filled(name) => Evaluation {
+      truth: match entry_of(entries, name) {
+        :known(_) => :yes
+        :blank => :no
+        // An invalid entry might be corrected by clearing it, so it can't count as filled.
+        :unknown => :unknown
+      },
     }
-    :comparison(comparison) => comparison.truth(entries)
-    :negated(inner) => opposite(inner.truth(entries))
+    :comparison(comparison) => Evaluation { truth: comparison.truth(entries) }
+    :negated(inner) => {
+      part = inner.evaluate(entries)
+      Evaluation { truth: opposite(part.truth), parts: [part] }
+    }
     :at_least(needed, conditions) => {
-      var certain = 0, possible = 0
-      for condition in conditions {
-        truth = condition.truth(entries)
-        if truth is :yes { certain += 1 }
-        if truth is not :no { possible += 1 }
+      parts = conditions.map(condition => condition.evaluate(entries))
+      certain = parts.count(part => part.truth is :yes)
+      possible = parts.count(part => part.truth is not :no)
+      truth: Truth = if certain >= needed {
+        :yes
+      } else if possible < needed {
+        :no
+      } else {
+        :unknown
       }
 
-      if certain >= needed { :yes } else if possible < needed { :no } else { :unknown }
+      Evaluation { truth, parts }
     }
   }
 }
 
-// Returns the fields that give the condition its truth, perhaps with repeats. If it's true or
-// false, they're enough to decide it. If it's unknown, they're the unknown fields that it waits
-// for.
-fn Condition.grounds(self, entries: Entries) -> List<Text> {
-  proved require can_evaluate(self, entries)
+// Adds the fields that give the condition its truth. If it's true or false, they're enough to
+// decide it. If it's unknown, they're the unknown fields that it waits for.
+fn Condition.add_grounds(self, evaluation: Evaluation, entries: Entries, edit grounds: Set<Text>) {
+  proved require is_evaluation_of(evaluation, self, entries)
 
   claim never panics except ["deep recursion"]
   claim terminates
-  claim every name: Text { result.has(name) == is_ground(self, entries, name) }
+  claim every name: Text {
+    grounds.has(name) == ((old grounds).has(name) or is_ground(self, entries, name))
+  }
 
   match self {
-    :filled(name) => [name]
-    :comparison(comparison) => comparison.grounds(entries)
-    :negated(inner) => inner.grounds(entries)
+    :filled(name) => grounds.add(name)
+    :comparison(comparison) => grounds.extend(comparison.grounds(entries))
+    :negated(inner) => inner.add_grounds(evaluation.parts[0], entries, edit grounds)
     :at_least(_, conditions) => {
-      truth = @truth(entries)
-      conditions.flat_map(condition => {
-        if condition.truth(entries) == truth { condition.grounds(entries) } else { [] }
-      })
+      for at, condition in conditions {
+        part = evaluation.parts[at]
+        if part.truth == evaluation.truth { condition.add_grounds(part, entries, edit grounds) }
+      }
     }
   }
 }

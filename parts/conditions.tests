@@ -7,7 +7,10 @@ fn sample() -> Entries {
 }
 
 fn finding(condition: Condition) -> (Truth, List<Text>) {
-  (condition.truth(sample()), condition.grounds(sample()))
+  evaluation = condition.evaluate(sample())
+  var grounds = Set<Text>()
+  condition.add_grounds(evaluation, sample(), edit grounds)
+  (evaluation.truth, grounds.keys())
 }
 
 test "an invalid entry is neither filled nor blank" {

@@ -28,6 +28,16 @@ spec fn truth_of(condition: Condition, entries: Entries) -> Truth {
   }
 }
 
+// Whether it has the truth of the condition, and of every one inside it.
+spec fn is_evaluation_of(evaluation: Evaluation, condition: Condition, entries: Entries) -> Bool {
+  evaluation.truth == truth_of(condition, entries) and match condition {
+    :filled(_) | :comparison(_) => true
+    :negated(inner) => evaluation.parts is [part] and is_evaluation_of(part, inner, entries)
+    :at_least(_, conditions) => evaluation.parts.size == conditions.size
+      and every at, each in conditions { is_evaluation_of(evaluation.parts[at], each, entries) }
+  }
+}
+
 spec fn has_operand(summands: [Summand], entries: Entries, entry: Entry) -> Bool {
   any summand in summands { summand.operand.entry(entries) == entry }
 }

@@ -40,7 +40,7 @@ fn Rule.mistake(self, kinds: Map<Text, Kind>, nothing_known: Entries) -> Mistake
   if @violation.mistake(kinds) is some(mistake) { return mistake }
   proof well_formed_can_be_evaluated(@violation, kinds, nothing_known)
   proof failing_with_nothing_known(self, kinds, nothing_known)
-  if @violation.truth(nothing_known) is :yes { :always_fails } else { none }
+  if @violation.evaluate(nothing_known).truth is :yes { :always_fails } else { none }
 }
 
 fn Condition.mistake(self, kinds: Map<Text, Kind>) -> Mistake? {

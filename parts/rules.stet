@@ -153,11 +153,12 @@ fn Rule.verdict(self, entries: Entries) -> Verdict {
   claim terminates
   claim is_verdict_of(result, self, entries)
 
-  match @violation.truth(entries) {
-    :no => :passed
-    :yes => :failed(without_repeats(@violation.grounds(entries)))
-    :unknown => :undecided(without_repeats(@violation.grounds(entries)))
-  }
+  evaluation = @violation.evaluate(entries)
+  if evaluation.truth is :no { return :passed }
+
+  var grounds = Set<Text>()
+  @violation.add_grounds(evaluation, entries, edit grounds)
+  if evaluation.truth is :yes { :failed(grounds.keys()) } else { :undecided(grounds.keys()) }
 }
 
 fn without_repeats(names: [Text]) -> List<Text> {
