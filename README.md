@@ -113,8 +113,9 @@ Those verdicts are about the rule that you wrote:
   (tests/growth.tests).
 - Which text counts as a number, a date or a time is up to Stet's parsers, and is only tested here,
   by examples.
-- That a constant goes with the kinds in the table of fields, as `date(d)` does with `:date`, is
-  only tested. The proof about `RuleSet.new` takes that as given.
+- The proof about `RuleSet.new` looks at a rule once it's built. That the rule still has every field
+  that you named is only tested. So is which kinds a constant goes with, as `date(d)` does with
+  `:date`.
 - `amount` is generic. It's proved for a Decimal with two places, and the conversion that it calls
   is proved for every number of places.
 - Which mistake and name a `DeclarationError` reports, its message, and the order of a report's

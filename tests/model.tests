@@ -1,7 +1,7 @@
 // Compares generated rules with a plain two-valued model, on every record of three small fields.
 
 import fieldrules {
-  Condition, Relation, Rule, RuleSet, all_of, any_of, compare, field, filled, number,
+  Condition, Kind, Relation, Rule, RuleSet, all_of, any_of, compare, field, filled, number,
 }
 
 type Name = a | b | c
@@ -104,6 +104,27 @@ fn Demand.is_met(self, values: Values) -> Bool {
   }
 }
 
+fn Circumstance.names(self) -> List<Name> {
+  match self {
+    :is_filled(x) | :is_one(x) => [x]
+    :is_related(x, _, y) => [x, y]
+    :is_not(inner) => inner.names()
+    :both(p, q) | :either(p, q) => p.names() + q.names()
+  }
+}
+
+fn Demand.names(self) -> List<Name> {
+  match self {
+    :required(x) | :forbidden(x) => [x]
+    :precedes(x, y) => [x, y]
+    :gap(x, y, _, z) => [x, y, z]
+    :at_least_one(first, rest) | :exactly_one(first, rest) => rest + [first]
+    :at_most_one(group) | :all_or_none(group) => group
+    :excluding(circumstance) => circumstance.names()
+    :when(inner, circumstance) => inner.names() + circumstance.names()
+  }
+}
+
 const valid_inputs = ["", "0", "1", "2"]
 const typo = "1o"
 
@@ -179,4 +200,15 @@ test "reordering the rules changes no verdict" (demands: [Demand; 4], ranks: [u8
   for inputs in every_record(["", "1", "2", typo]) {
     expect rules.check(record_of(inputs)) == reordered.check(record_of(inputs))
   }
+}
+
+test "a rule is refused just when it names a field that isn't declared" (demand: Demand) {
+  missing = each(Name.all)
+  fields = Name.all.filter(x => x != missing).map(x => (Text(x.name), Kind.integer))
+  _ = RuleSet.new(fields, [("rule", demand.rule())]) catch e {
+    expect demand.names().has(missing) and e.mistake == :no_such_field(missing.name)
+    return
+  }
+
+  expect not demand.names().has(missing)
 }
