@@ -50,6 +50,10 @@ your own, name it: `rules.check(record, rejected: ["email"])`.
 | `:time_of_day` | `09:30`, `09:30:15` | `time_of_day(t)` |
 | `:moment` | `2027-03-05T09:30:00+01:00` | `moment(m)` |
 
+A number is never rounded. It's invalid if it doesn't fit in an Int, or in a Decimal with the declared
+places, so `:decimal(18)` stops at about 9.22. A time of day is read to the millisecond and a moment
+to the microsecond, so two that differ by less can count as equal.
+
 ## Rules
 | Rule | It fails if |
 |-|-|
@@ -62,7 +66,8 @@ your own, name it: `rules.check(record, rejected: ["email"])`.
 
 - A **relation** is `:less`, `:at_most`, `:equal`, `:not_equal`, `:at_least` or `:greater`.
 - Each **side** is `field(name)` or a constant, or several joined by `.plus(…)` and `.minus(…)`.
-  Durations are days for dates, and seconds for times. Text can only be equal or not.
+  Durations are days for dates, and seconds for times. Text can only be equal or not. A blank field
+  doesn't count as zero: it makes `Rule.compare` pass, so add `Rule.required` for one that matters.
 - A **condition** is `filled(a)`, `blank(a)`, `equals(a, "text")`, `compare(left, relation, right)`,
   `all_of([…])`, `any_of([…])`, `:at_least(n, […])` or `:negated(condition)`. A comparison with a
   blank field is false, and so its negation is true.
