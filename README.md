@@ -115,7 +115,7 @@ Those verdicts are about the rule that you wrote:
 ### Where the proofs stop
 - The stack limits how deeply conditions can be nested. A depth of 10,000 is tested.
 - That the work grows in proportion to a rule's size, however it's nested, is only tested
-  (tests/growth.tests).
+  (tests/growth.tests). `RuleSet.new` also searches a choice's options once for each test of it.
 - Which text counts as a number, a date or a time is up to Stet's parsers, and is only tested here,
   by examples.
 - The proof about `RuleSet.new` looks at a rule once it's built. That the rule still has every field
