@@ -1,23 +1,7 @@
 # Notes
 
 ## Open questions
-- **Does an invalid entry count as present?** SPEC.md doesn't say. Here that's unknown too, because
-  clearing a field is one way to correct it. So "exactly one of email and phone", with a good email
-  and a mistyped phone, is undecided and not failed.
-- **Does a blank field fail a comparison?** Here it doesn't, since a missing date would otherwise
-  cause the same cascade as a mistyped one. A separate rule says that the field is required.
-  But one blank turns off a whole sum: `total = price - discount` passes with any total if the
-  discount is left out. A term could instead be given a value to use when it's blank.
-- **Should times be compared more finely than Stet holds them?** Here a time of day is read to the
-  millisecond and a moment to the microsecond, as a caller's own parser would read them. Finer digits
-  are dropped, and a leap second is read as the next second. So two different times can tie, and a
-  rule then passes or fails wrongly with no warning. The digits could instead be kept, or refused.
-- **Should a decimal be limited by its places?** Here it has to fit in a Stet Decimal with the
-  declared places, so that a caller can read any entry that's valid. So `:decimal(12)` stops at about
-  9.2 million, and `:decimal(18)` at 9.22. Accepting more would take a parser of our own.
-- **Should times of day wrap at midnight?** Here they don't, so 23:00 doesn't precede 01:00. A shift
-  from 22:00 to 06:00 has a negative length, and passes "at most an hour" unless a `precedes` rule
-  stands beside that one.
+None.
 
 ## What must always hold
 1. A rule never fails on account of an unknown value alone.
@@ -26,8 +10,24 @@
 4. Reordering the rules changes no verdict.
 5. A rule is undecided only while one of its fields is invalid, and it says which.
 6. A record that breaks a rule is never reported as valid.
+7. A stand-in is used only for a blank field, and never for an invalid or rejected one.
+8. A failed rule still fails in any record where the fields that it names are unchanged and not
+   rejected, blank ones included.
 
 ## Other rules
+- An invalid entry is neither present nor absent, since clearing it is a correction. So "exactly one
+  of email and phone", with a good email and a mistyped phone, is undecided and not failed.
+- A blank field with no stand-in passes a comparison, and makes one that's a condition false,
+  whatever the other fields hold.
+- A time of day is read to the millisecond and a moment to the microsecond. Finer digits are
+  dropped, and a leap second is read as the next second.
+- A decimal is limited by its places: it has to fit in a Stet Decimal that has that many.
+- Times of day don't wrap at midnight, so 23:00 doesn't precede 01:00.
+- Wherever a side names a field, it can give it a stand-in: one constant that's used there when the
+  field is blank. It belongs to that one use, and everywhere else the field is still blank.
+- A failure that rests on a stand-in names the blank field.
+- A stand-in is accepted just when comparing its field with it for equality would be. One that's a
+  field or a sum is refused, and a stand-in excuses no other mistake.
 - Spaces around an entry are ignored, except in free text. Text and choices are compared exactly,
   including their case.
 - Spaces around an option are ignored too, so a rule tests for the option `" firm"` as `"firm"`.
