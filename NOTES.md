@@ -20,7 +20,7 @@ None.
 - A blank field with no stand-in passes a comparison, and makes one that's a condition false,
   whatever the other fields hold.
 - A time of day is read to the millisecond and a moment to the microsecond. Finer digits are
-  dropped, and a leap second is read as the next second.
+  dropped, and a moment's leap second is read as the next second. A time of day can't have one.
 - A decimal is limited by its places: it has to fit in a Stet Decimal that has that many.
 - Times of day don't wrap at midnight, so 23:00 doesn't precede 01:00.
 - Wherever a side names a field, it can give it a stand-in: one constant that's used there when the

@@ -52,7 +52,11 @@ your own, name it: `rules.check(record, rejected: ["email"])`.
 
 A number is never rounded. It's invalid if it doesn't fit in an Int, or in a Decimal with the declared
 places, so `:decimal(18)` stops at about 9.22. A time of day is read to the millisecond and a moment
-to the microsecond, so two that differ by less can count as equal.
+to the microsecond, so two that differ by less can count as equal. In a moment, a leap second is read
+as the next second. As a time of day, `23:59:60` is invalid.
+
+Times of day don't wrap at midnight, so 23:00 doesn't precede 01:00, and a shift from 22:00 to 06:00
+has a negative length. A night shift needs moments.
 
 ## Rules
 | Rule | It fails if |
@@ -68,6 +72,8 @@ to the microsecond, so two that differ by less can count as equal.
 - Each **side** is `field(name)` or a constant, or several joined by `.plus(…)` and `.minus(…)`.
   Durations are days for dates, and seconds for times. Text can only be equal or not. A blank field
   doesn't count as zero: it makes `Rule.compare` pass, so add `Rule.required` for one that matters.
+  For the same reason, a password and its confirmation need `Rule.all_or_none` as well as a
+  comparison, or a blank confirmation would pass.
 - A **condition** is `filled(a)`, `blank(a)`, `equals(a, "text")`, `compare(left, relation, right)`,
   `all_of([…])`, `any_of([…])`, `:at_least(n, […])` or `:negated(condition)`. A comparison with a
   blank field is false, and so its negation is true.

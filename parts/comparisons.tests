@@ -88,6 +88,11 @@ test "text is compared exactly" {
   expect verdict_on(:text, different, ["sesame", "barley"]) == :passed
 }
 
+test "a blank confirmation of a password is only caught by all_or_none" {
+  expect verdict_on(:text, Rule.compare(field("a"), :equal, field("b")), ["sesame", ""]) == :passed
+  expect verdict_on(:text, Rule.all_or_none(["a", "b"]), ["sesame", ""]) == :failed(["a", "b"])
+}
+
 test "times of day are compared, and a duration counts seconds" {
   half_hour = Rule.compare(field("a").plus(number(30 * 60)), :at_most, field("b"))
   expect verdict_on(:time_of_day, half_hour, ["09:45", "10:15"]) == :passed
@@ -119,6 +124,13 @@ test "one microsecond tells two moments apart" {
 test "times of day don't wrap at midnight" {
   expect verdict_on(:time_of_day, Rule.precedes("a", "b"), ["23:00", "01:00"])
     == :failed(["a", "b"])
+}
+
+test "a night shift has its real length only as moments" {
+  one_hour = Rule.compare(field("b").minus(field("a")), :at_most, number(3600))
+  expect verdict_on(:time_of_day, one_hour, ["22:00", "06:00"]) == :passed
+  expect verdict_on(:moment, one_hour, ["2027-01-06T22:00:00Z", "2027-01-07T06:00:00Z"])
+    == :failed(["b", "a"])
 }
 
 test "subtracting a difference adds its second part back" {

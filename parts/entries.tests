@@ -48,6 +48,18 @@ test "a time of day is read to the millisecond, and a moment to the microsecond"
   expect Kind.moment.read("1969-12-31T23:59:59.999999Z") == known_number(0, -one / 1_000_000)
 }
 
+test "a leap second is the next second in a moment, and is invalid in a time of day" {
+  expect Kind.moment.read(each("2016-12-31T23:59:60Z", "2017-01-01T00:00:00Z"))
+    == known_number(1_483_228_800)
+  expect Kind.time_of_day.read("23:59:60") == :unknown
+}
+
+test "a decimal is limited by its places" {
+  expect Kind.decimal(18).read("9") == known_number(9)
+  expect Kind.decimal(18).read("10") == :unknown
+  expect Kind.decimal(17).read("10") == known_number(10)
+}
+
 test "any count of units is split exactly, at any number of places" (units: Int) {
   places = each(0..=max_places)
   number = Number.from_units(units, places)
