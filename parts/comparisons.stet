@@ -11,7 +11,11 @@ pub type Term { summands: List<Summand> }
 type Summand { operand: Operand, is_subtracted: Bool = false }
   claim fits_its_scale(@operand)
 
-type Operand = field(Text) | constant(Value, Scale)
+type Operand = field(Text, StandIn) | constant(Value, Scale)
+
+// What one use of a field is read as when the field is blank. A field or a sum that's given as a
+// stand-in is held as `not_constant`, for `RuleSet.new` to refuse.
+type StandIn = absent | constant(Value, Scale) | not_constant
 
 // What a value measures, which determines what it can be compared with.
 type Scale = text | number | date | time_of_day | moment
@@ -27,7 +31,23 @@ pub fn field(name: Str) -> Term {
     quantity_of(result, entries) == quantity_in(entry_of(entries, name))
   }
 
-  Term.single(:field(name))
+  Term.single(:field(name, :absent))
+}
+
+// The field, or the stand-in if the field is blank. The stand-in has to be one constant, and is
+// never used for a field that's invalid or rejected. Any other use of the field still finds it
+// blank.
+pub fn field_or(name: Str, stand_in: Term) -> Term {
+  claim every entries: Entries {
+    quantity_of(result, entries)
+      == if is_blank(name, entries) and is_constant(stand_in) {
+        quantity_of(stand_in, entries)
+      } else {
+        quantity_in(entry_of(entries, name))
+      }
+  }
+
+  Term.single(:field(name, stand_in.as_stand_in()))
 }
 
 pub fn text(value: Str) -> Term {
@@ -107,6 +127,14 @@ fn Term.single(take operand: Operand) -> Term {
   Term { summands: [Summand { operand }] }
 }
 
+fn Term.as_stand_in(self) -> StandIn {
+  if @summands is [only] and not only.is_subtracted and only.operand is :constant(value, scale) {
+    :constant(value, scale)
+  } else {
+    :not_constant
+  }
+}
+
 fn Relation.holds(self, sign: Int) -> Bool {
   match self {
     :less => sign < 0
@@ -128,16 +156,28 @@ table complement(relation: Relation) -> Relation {
 }
 
 fn Operand.entry(self, entries: Entries) -> Entry {
-  claim if self is :field(name) { result == entry_of(entries, name) }
+  claim if self is :field(name, stand_in) {
+    result
+      == if is_blank(name, entries) and stand_in is :constant(value, _) {
+        :known(value)
+      } else {
+        entry_of(entries, name)
+      }
+  }
+
   claim if self is :constant(value, _) { result == :known(value) }
 
   match self {
-    :field(name) => entry_of(entries, name)
+    :field(name, stand_in) => {
+      entry = entry_of(entries, name)
+      if entry is :blank and stand_in is :constant(value, _) { :known(value) } else { entry }
+    }
     :constant(value, _) => :known(value)
   }
 }
 
-// A blank field makes a comparison false whatever the others hold, so it outranks an unknown one.
+// A blank field with no stand-in makes a comparison false whatever the others hold, so it outranks
+// an unknown one.
 fn Comparison.truth(self, entries: Entries) -> Truth {
   proved require can_compute(self, entries)
 
@@ -161,16 +201,29 @@ fn Comparison.grounds(self, entries: Entries) -> List<Text> {
     result.has(name) == is_ground(:comparison(self), entries, name)
   }
 
-  names = @field_names()
-  blanks = names.filter(name => entry_of(entries, name) is :blank)
-  unknowns = names.filter(name => entry_of(entries, name) is :unknown)
-  if not blanks.is_empty() { blanks } else if not unknowns.is_empty() { unknowns } else { names }
+  blanks = @fields_read_as(:blank, entries)
+  if not blanks.is_empty() { return blanks }
+
+  unknowns = @fields_read_as(:unknown, entries)
+  if not unknowns.is_empty() { unknowns } else { @field_names() }
+}
+
+// This goes by each use of a field, since one may have a stand-in where another has none.
+fn Comparison.fields_read_as(self, entry: Entry, entries: Entries) -> List<Text> {
+  claim every name: Text {
+    result.has(name) == reads_field_as(self, name, entry, entries)
+  }
+
+  @summands.flat_map(summand => {
+    operand = summand.operand
+    if operand is :field(name, _) and operand.entry(entries) == entry { [name] } else { [] }
+  })
 }
 
 fn Comparison.field_names(self) -> List<Text> {
   claim every name: Text { result.has(name) == uses_field(self, name) }
 
-  @summands.flat_map(summand => if summand.operand is :field(name) { [name] } else { [] })
+  @summands.flat_map(summand => if summand.operand is :field(name, _) { [name] } else { [] })
 }
 
 // The whole parts and the fractions are added apart, so that no list is long enough to overflow.

@@ -39,7 +39,7 @@ pub fn blank(name: Str) -> Condition {
   :negated(:filled(name))
 }
 
-// True if all of its fields are filled and the relation holds. A blank field makes it false.
+// True if the relation holds. A blank field with no stand-in makes it false.
 pub fn compare(take left: Term, relation: Relation, right: Term) -> Condition {
   claim every entries: Entries {
     outcome = outcome_of(quantity_of(left, entries), relation, quantity_of(right, entries))

@@ -18,6 +18,11 @@ spec fn quantity_of(term: Term, entries: Entries) -> Quantity {
   :meaningless
 }
 
+// Whether the term is one constant, and not a field or a sum.
+spec fn is_constant(term: Term) -> Bool {
+  term.summands is [only] and only.operand is :constant(_, _) and not only.is_subtracted
+}
+
 spec fn are_numbers(summands: [Summand], entries: Entries) -> Bool {
   every summand in summands { summand.operand.entry(entries) is :known(:number(_)) }
 }

@@ -15,7 +15,7 @@ proof fn grounds_are_enough(condition: Condition, entries: Entries, other: Entri
     :filled(name) => { prove is_ground(condition, entries, name) }
     :comparison(comparison) => {
       prove every summand in comparison.summands {
-        if summand.operand is :field(name) { uses_field(comparison, name) }
+        if summand.operand is :field(name, _) { uses_field(comparison, name) }
       }
     }
     :negated(inner) => grounds_are_enough(inner, entries, other)

@@ -91,7 +91,7 @@ spec fn is_ground(condition: Condition, entries: Entries, name: Text) -> Bool {
     :comparison(comparison) => {
       if not uses_field(comparison, name) { return false }
       if has_operand(comparison.summands, entries, :blank) {
-        return entry_of(entries, name) is :blank
+        return reads_field_as(comparison, name, :blank, entries)
       }
 
       if has_operand(comparison.summands, entries, :unknown) {
@@ -108,7 +108,14 @@ spec fn is_ground(condition: Condition, entries: Entries, name: Text) -> Bool {
 }
 
 spec fn uses_field(comparison: Comparison, name: Text) -> Bool {
-  any summand in comparison.summands { summand.operand == :field(name) }
+  any summand in comparison.summands { summand.operand is :field(used, _) and used == name }
+}
+
+// Whether some use of the field comes to this entry, once its stand-in has been applied.
+spec fn reads_field_as(comparison: Comparison, name: Text, entry: Entry, entries: Entries) -> Bool {
+  any summand in comparison.summands {
+    summand.operand is :field(used, _) and used == name and summand.operand.entry(entries) == entry
+  }
 }
 
 spec fn is_verdict_of(verdict: Verdict, rule: Rule, entries: Entries) -> Bool {

@@ -16,6 +16,8 @@ pub type Mistake =
   | impossible_value(field: Text, value: Text)
   // The rule fails without looking at any field, as `exactly_one([])` does.
   | always_fails
+  // The field's stand-in is a field or a sum, or a constant that the field can't be compared with.
+  | unfit_stand_in(field: Text)
 
 pub DeclarationError is Shown {
   fn text(self) -> Text {
@@ -27,6 +29,8 @@ pub DeclarationError is Shown {
       :impossible_value(name, value) =>
         "rule '{@name}' tests '{name}' for '{value}', which it can't hold"
       :always_fails => "rule '{@name}' fails whatever the record holds"
+      :unfit_stand_in(name) =>
+        "rule '{@name}' gives '{name}' a stand-in that isn't a constant it can be compared with"
     }
   }
 }
@@ -50,7 +54,7 @@ fn Condition.mistake(self, kinds: Map<Text, Kind>) -> Mistake? {
 
   match self {
     :filled(name) => if kinds.has(name) { none } else { :no_such_field(name) }
-    :comparison(comparison) => comparison.mistake(kinds)
+    :comparison(comparison) => comparison.mistake(kinds) else comparison.stand_in_mistake(kinds)
     :negated(inner) => inner.mistake(kinds)
     :at_least(_, conditions) => {
       for condition in conditions {
@@ -62,6 +66,7 @@ fn Condition.mistake(self, kinds: Map<Text, Kind>) -> Mistake? {
   }
 }
 
+// This ignores stand-ins, so that having one excuses no mistake.
 fn Comparison.mistake(self, kinds: Map<Text, Kind>) -> Mistake? {
   claim (result is none) == is_comparable(self, kinds)
 
@@ -75,7 +80,7 @@ fn Comparison.mistake(self, kinds: Map<Text, Kind>) -> Mistake? {
     }
 
     scale = match summand.operand {
-      :field(name) => (kinds.get(name) else return :no_such_field(name)).scale()
+      :field(name, _) => (kinds.get(name) else return :no_such_field(name)).scale()
       :constant(_, scale) => scale
     }
 
@@ -98,7 +103,8 @@ fn Comparison.mistake(self, kinds: Map<Text, Kind>) -> Mistake? {
   if @relation is not :equal | :not_equal { return :incomparable }
 
   match (left.operand, right.operand) {
-    (:field(name), :constant(:text(value), _)) | (:constant(:text(value), _), :field(name)) => {
+    (:field(name, _), :constant(:text(value), _))
+        | (:constant(:text(value), _), :field(name, _)) => {
       if kinds[name].read(value) == :known(:text(value)) {
         none
       } else {
@@ -106,6 +112,32 @@ fn Comparison.mistake(self, kinds: Map<Text, Kind>) -> Mistake? {
       }
     }
     else => none
+  }
+}
+
+fn Comparison.stand_in_mistake(self, kinds: Map<Text, Kind>) -> Mistake? {
+  claim (result is none) == has_fit_stand_ins(self, kinds)
+
+  for summand in @summands {
+    if summand.operand is :field(name, stand_in) and not stand_in.fits(name, kinds) {
+      return :unfit_stand_in(name)
+    }
+  }
+
+  none
+}
+
+// A constant can stand in for a field just when the two could be compared for equality.
+fn StandIn.fits(self, name: Str, kinds: Map<Text, Kind>) -> Bool {
+  claim result == is_fit_stand_in(self, name, kinds)
+
+  match self {
+    :absent => true
+    :not_constant => false
+    :constant(value, scale) => {
+      difference = field(name).minus(Term.single(:constant(value, scale)))
+      Comparison { summands: difference.summands, relation: :equal }.mistake(kinds) is none
+    }
   }
 }
 

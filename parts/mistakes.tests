@@ -105,4 +105,5 @@ test message_for {
   :incomparable                      => "rule 'x' compares things that can't be compared"
   :impossible_value("size", "lrage") => "rule 'x' tests 'size' for 'lrage', which it can't hold"
   :always_fails                      => "rule 'x' fails whatever the record holds"
+  :unfit_stand_in("end")             => "rule 'x' gives 'end' a stand-in that isn't a constant it can be compared with"
 }

@@ -20,7 +20,8 @@ pub fn Rule.excluding(take condition: Condition) -> Rule {
   Rule { violation: condition }
 }
 
-// The relation must hold, unless one of its fields is blank. To insist on a field, use `required`.
+// The relation must hold, unless one of its fields is blank and has no stand-in. To insist on a
+// field, use `required`.
 pub fn Rule.compare(take left: Term, relation: Relation, right: Term) -> Rule {
   claim every entries: Entries {
     outcome = outcome_of(quantity_of(left, entries), relation, quantity_of(right, entries))

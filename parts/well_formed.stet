@@ -16,7 +16,8 @@ spec fn is_acceptable(rule: Rule, kinds: Map<Text, Kind>) -> Bool {
 spec fn is_well_formed(condition: Condition, kinds: Map<Text, Kind>) -> Bool {
   match condition {
     :filled(name) => kinds.has(name)
-    :comparison(comparison) => is_comparable(comparison, kinds)
+    :comparison(comparison) =>
+      is_comparable(comparison, kinds) and has_fit_stand_ins(comparison, kinds)
     :negated(inner) => is_well_formed(inner, kinds)
     :at_least(_, conditions) => every each in conditions { is_well_formed(each, kinds) }
   }
@@ -48,7 +49,7 @@ spec fn is_test_of_text(comparison: Comparison, kinds: Map<Text, Kind>) -> Bool 
 
 // If the first is a field and the second is a text, whether entering that text gives that value.
 spec fn can_hold(first: Operand, second: Operand, kinds: Map<Text, Kind>) -> Bool {
-  if first is :field(name)
+  if first is :field(name, _)
       and second is :constant(:text(value), _)
       and kinds.get(name) is some(kind) {
     return kind.read(value) == :known(:text(value))
@@ -57,11 +58,25 @@ spec fn can_hold(first: Operand, second: Operand, kinds: Map<Text, Kind>) -> Boo
   true
 }
 
+spec fn has_fit_stand_ins(comparison: Comparison, kinds: Map<Text, Kind>) -> Bool {
+  every summand in comparison.summands {
+    if summand.operand is :field(name, stand_in) { is_fit_stand_in(stand_in, name, kinds) }
+  }
+}
+
+// A stand-in has to measure what its field does, and if it's text, the field must be able to hold
+// it.
+spec fn is_fit_stand_in(stand_in: StandIn, name: Text, kinds: Map<Text, Kind>) -> Bool {
+  :constant(value, scale) = stand_in else return stand_in is :absent
+  scale_of(:field(name, :absent), kinds) == scale
+    and can_hold(:field(name, :absent), :constant(value, scale), kinds)
+}
+
 // This is none for a field that isn't declared.
 spec fn scale_of(operand: Operand, kinds: Map<Text, Kind>) -> Scale? {
   match operand {
     :constant(_, scale) => scale
-    :field(name) => match try kinds.get(name) {
+    :field(name, _) => match try kinds.get(name) {
       :text | :choice(_) => :text
       :integer | :decimal(_) => :number
       :date => :date
@@ -85,8 +100,11 @@ spec fn weight_of(summand: Summand, kinds: Map<Text, Kind>, scale: Scale) -> Int
 }
 
 spec fn fits_its_scale(operand: Operand) -> Bool {
-  operand is not :constant(_, _)
-    or (operand is :constant(:text(_), _)) == (operand is :constant(_, :text))
+  match operand {
+    :constant(value, scale) | :field(_, :constant(value, scale)) =>
+      (value is :text(_)) == (scale is :text)
+    :field(_, _) => true
+  }
 }
 
 // Whether each field that's known holds text or a number, as its kind says.
