@@ -1,7 +1,8 @@
 // Compares generated rules with a plain two-valued model, on every record of three small fields.
 
 import fieldrules {
-  Condition, Kind, Relation, Rule, RuleSet, all_of, any_of, compare, field, filled, number,
+  Condition, Kind, Relation, Rule, RuleSet, Term, all_of, any_of, compare, field, field_or, filled,
+  number,
 }
 
 type Name = a | b | c
@@ -9,10 +10,15 @@ type Name = a | b | c
 // Each field's number, or none if it's blank.
 type Values = [Int?; 3]
 
+type Small = Int where 0 <= it <= 2
+
+// One use of a field in a comparison.
+type Use { of: Name, stand_in: Small? }
+
 type Circumstance =
   | is_filled(Name)
-  | is_related(Name, Relation, Name)
-  | is_one(Name)
+  | is_related(Use, Relation, Use)
+  | is_one(Use)
   | is_not(Circumstance)
   | both(Circumstance, Circumstance)
   | either(Circumstance, Circumstance)
@@ -21,7 +27,7 @@ type Demand =
   | required(Name)
   | forbidden(Name)
   | precedes(Name, Name)
-  | gap(Name, Name, Relation, Name)
+  | gap(Use, Use, Relation, Use)
   | at_least_one(Name, List<Name>)
   | at_most_one(List<Name>)
   | exactly_one(Name, List<Name>)
@@ -29,11 +35,15 @@ type Demand =
   | excluding(Circumstance)
   | when(Demand, Circumstance)
 
+fn Use.term(self) -> Term {
+  if @stand_in is some(n) { field_or(@of.name, number(n)) } else { field(@of.name) }
+}
+
 fn Circumstance.condition(self) -> Condition {
   match self {
     :is_filled(x) => filled(x.name)
-    :is_related(x, relation, y) => compare(field(x.name), relation, field(y.name))
-    :is_one(x) => compare(number(1), :equal, field(x.name))
+    :is_related(x, relation, y) => compare(x.term(), relation, y.term())
+    :is_one(x) => compare(number(1), :equal, x.term())
     :is_not(inner) => :negated(inner.condition())
     :both(p, q) => all_of([p.condition(), q.condition()])
     :either(p, q) => any_of([p.condition(), q.condition()])
@@ -45,8 +55,7 @@ fn Demand.rule(self) -> Rule {
     :required(x) => Rule.required(x.name)
     :forbidden(x) => Rule.forbidden(x.name)
     :precedes(x, y) => Rule.precedes(x.name, y.name)
-    :gap(x, y, relation, z) =>
-      Rule.compare(field(x.name).minus(field(y.name)), relation, field(z.name))
+    :gap(x, y, relation, z) => Rule.compare(x.term().minus(y.term()), relation, z.term())
     :at_least_one(first, rest) => Rule.at_least_one((rest + [first]).map(x => x.name))
     :at_most_one(group) => Rule.at_most_one(group.map(x => x.name))
     :exactly_one(first, rest) => Rule.exactly_one((rest + [first]).map(x => x.name))
@@ -67,13 +76,15 @@ fn are_related(x: Int, relation: Relation, y: Int) -> Bool {
   }
 }
 
+fn Use.value(self, values: Values) -> Int? { values[Int(@of)] else @stand_in.map(n => Int(n)) }
+
 fn Circumstance.holds(self, values: Values) -> Bool {
   match self {
     :is_filled(x) => values[Int(x)] is not none
     :is_related(x, relation, y) => {
-      values[Int(x)] is some(m) and values[Int(y)] is some(n) and are_related(m, relation, n)
+      x.value(values) is some(m) and y.value(values) is some(n) and are_related(m, relation, n)
     }
-    :is_one(x) => values[Int(x)] == 1
+    :is_one(x) => x.value(values) == 1
     :is_not(inner) => not inner.holds(values)
     :both(p, q) => p.holds(values) and q.holds(values)
     :either(p, q) => p.holds(values) or q.holds(values)
@@ -91,7 +102,7 @@ fn Demand.is_met(self, values: Values) -> Bool {
     :precedes(x, y) => (values[Int(x)] else return true) < (values[Int(y)] else return true)
     :gap(x, y, relation, z) => {
       (some(m), some(n), some(gap)) =
-        (values[Int(x)], values[Int(y)], values[Int(z)]) else return true
+        (x.value(values), y.value(values), z.value(values)) else return true
       are_related(m - n, relation, gap)
     }
     :at_least_one(first, rest) => count_filled(rest + [first], values) >= 1
@@ -106,8 +117,9 @@ fn Demand.is_met(self, values: Values) -> Bool {
 
 fn Circumstance.names(self) -> List<Name> {
   match self {
-    :is_filled(x) | :is_one(x) => [x]
-    :is_related(x, _, y) => [x, y]
+    :is_filled(x) => [x]
+    :is_one(x) => [x.of]
+    :is_related(x, _, y) => [x.of, y.of]
     :is_not(inner) => inner.names()
     :both(p, q) | :either(p, q) => p.names() + q.names()
   }
@@ -117,7 +129,7 @@ fn Demand.names(self) -> List<Name> {
   match self {
     :required(x) | :forbidden(x) => [x]
     :precedes(x, y) => [x, y]
-    :gap(x, y, _, z) => [x, y, z]
+    :gap(x, y, _, z) => [x.of, y.of, z.of]
     :at_least_one(first, rest) | :exactly_one(first, rest) => rest + [first]
     :at_most_one(group) | :all_or_none(group) => group
     :excluding(circumstance) => circumstance.names()

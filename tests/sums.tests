@@ -1,8 +1,9 @@
 // Compares generated sums, nested to any depth, with plain arithmetic. Each comparison mixes an
-// integer and a decimal with dates, times of day or moments, as fields and as constants.
+// integer and a decimal with dates, times of day or moments, as fields, constants and stand-ins.
 
 import fieldrules {
-  Kind, Relation, Rule, RuleSet, Term, Verdict, amount, date, field, moment, number, time_of_day,
+  Kind, Relation, Rule, RuleSet, Term, Verdict, amount, date, field, field_or, moment, number,
+  time_of_day,
 }
 import time
 
@@ -14,6 +15,8 @@ type Millionths = Decimal(6)
 type Span =
   | count
   | rate
+  | count_or(i8)
+  | rate_or(i8)
   | whole(i8)
   | tiny(i8)
   | between(Point, Point)
@@ -21,7 +24,14 @@ type Span =
   | difference(Span, Span)
 
 // A date or a time.
-type Point = start | end | fixed | later(Point, Span) | earlier(Point, Span)
+type Point =
+  | start
+  | end
+  | start_or_fixed
+  | end_or_fixed
+  | fixed
+  | later(Point, Span)
+  | earlier(Point, Span)
 
 type Sides = spans(Span, Span) | points(Point, Point)
 
@@ -65,16 +75,24 @@ fn Axis.fixed(self) -> (Term, Int) {
   }
 }
 
-// A side as the package takes it, and as the model does: a constant, plus a multiple of each field.
-type Side { term: Term, constant: Int = 0, multiples: Map<Name, Int> = Map() }
+// A field, and the value that stands in for it in this place, if there is one.
+type Use { name: Name, stand_in: Int? = none }
+
+// A side as the package takes it, and as the model does: a constant, plus a multiple of each use.
+type Side { term: Term, constant: Int = 0, multiples: Map<Use, Int> = Map() }
 
 fn Side.of(name: Name) -> Side {
-  Side { term: field(name.name), multiples: Map.of_pairs([(name, 1)]) }
+  Side { term: field(name.name), multiples: Map.of_pairs([(Use { name }, 1)]) }
+}
+
+fn Side.standing_in_for(self, name: Name) -> Side {
+  used = Use { name, stand_in: @constant }
+  Side { term: field_or(name.name, @term), multiples: Map.of_pairs([(used, 1)]) }
 }
 
 fn Side.joined(self, sign: Int, other: Side) -> Side {
   var multiples = copy @multiples
-  for name, multiple in other.multiples { multiples.get_or_insert(name, 0) += sign * multiple }
+  for used, multiple in other.multiples { multiples.get_or_insert(used, 0) += sign * multiple }
   term = if sign > 0 { @term.plus(other.term) } else { @term.minus(other.term) }
   Side { term, constant: @constant + sign * other.constant, multiples }
 }
@@ -83,6 +101,8 @@ fn Span.side(self, axis: Axis) -> Side {
   match self {
     :count => Side.of(:count)
     :rate => Side.of(:rate)
+    :count_or(n) => Span.whole(n).side(axis).standing_in_for(:count)
+    :rate_or(n) => Span.tiny(n).side(axis).standing_in_for(:rate)
     :whole(n) => Side { term: number(n), constant: Int(n) * million }
     :tiny(n) => Side { term: amount(Millionths.units(n)), constant: n }
     :between(from, to) => to.side(axis).joined(-1, from.side(axis))
@@ -95,6 +115,8 @@ fn Point.side(self, axis: Axis) -> Side {
   match self {
     :start => Side.of(:start)
     :end => Side.of(:end)
+    :start_or_fixed => Point.fixed.side(axis).standing_in_for(:start)
+    :end_or_fixed => Point.fixed.side(axis).standing_in_for(:end)
     :fixed => Side { term: axis.fixed().0, constant: axis.fixed().1 }
     :later(point, span) => point.side(axis).joined(1, span.side(axis))
     :earlier(point, span) => point.side(axis).joined(-1, span.side(axis))
@@ -103,8 +125,10 @@ fn Point.side(self, axis: Axis) -> Side {
 
 fn Side.value(self, samples: [Sample; 4]) -> Int {
   var total = @constant
-  for name, multiple in @multiples {
-    if samples[Int(name)] is :valid(_, value) { total += multiple * value }
+  for used, multiple in @multiples {
+    sample = samples[Int(used.name)]
+    if sample is :valid(_, value) { total += multiple * value }
+    if sample is :blank and used.stand_in is some(value) { total += multiple * value }
   }
 
   total
@@ -118,9 +142,12 @@ table is_met(relation: Relation, sign: Int) -> Bool {
 }
 
 fn expected_verdict(left: Side, relation: Relation, right: Side, samples: [Sample; 4]) -> Verdict {
-  used = Name.all.filter(name => left.multiples.has(name) or right.multiples.has(name))
-  if used.any(name => samples[Int(name)] is :blank) { return :passed }
+  places = left.multiples.keys() + right.multiples.keys()
+  if places.any(place => samples[Int(place.name)] is :blank and place.stand_in is none) {
+    return :passed
+  }
 
+  used = Name.all.filter(name => places.any(place => place.name == name))
   mistyped = used.filter(name => samples[Int(name)] is :typo)
   if mistyped.size > 0 { return :undecided(sorted_names(mistyped)) }
   if is_met(relation, (left.value(samples) - right.value(samples)).sign()) { return :passed }
