@@ -1,27 +1,28 @@
 // Declares comparisons between fields of any kinds. Most are mistakes, and the rest have to work.
 
 import fieldrules {
-  Kind, Relation, Rule, RuleSet, Term, amount, date, field, moment, number, text, time_of_day,
+  Kind, Mistake, Relation, Rule, RuleSet, Term, amount, compare, date, field, field_or, moment,
+  number, text, time_of_day,
 }
 import time
 
 type Operand = first_field | second_field | some_number | some_text
 type Side = single(Operand) | sum(Operand, Operand) | difference(Operand, Operand)
 
-fn Operand.term(self) -> Term {
+fn Operand.term(self, first: Term) -> Term {
   match self {
-    :first_field => field("first")
+    :first_field => first
     :second_field => field("second")
     :some_number => number(1)
     :some_text => text("7")
   }
 }
 
-fn Side.term(self) -> Term {
+fn Side.term(self, first: Term = field("first")) -> Term {
   match self {
-    :single(x) => x.term()
-    :sum(x, y) => x.term().plus(y.term())
-    :difference(x, y) => x.term().minus(y.term())
+    :single(x) => x.term(first)
+    :sum(x, y) => x.term(first).plus(y.term(first))
+    :difference(x, y) => x.term(first).minus(y.term(first))
   }
 }
 
@@ -89,4 +90,82 @@ test "each constant can be compared with its own kinds of field, and no others" 
   })) == [:time_of_day]
 
   expect kinds_comparable_with(moment(Moment.epoch())) == [:moment]
+}
+
+// There's a constant of each sort, and some text that a field can't hold.
+fn constants() -> List<Term> {
+  [
+    text("7"),
+    text("8"),
+    text(" 7"),
+    text(" "),
+    number(7),
+    amount(Usd.units(7)),
+    date(time.Date { year: 2027, month: 3, day: 5 }),
+    time_of_day(time.TimeOfDay { hour: 9, minute: 30, second: 0, ms: 0 }),
+    moment(Moment.epoch()),
+  ]
+}
+
+fn mistake_in(rule: Rule, fields: [(Text, Kind)]) -> Mistake? {
+  _ = RuleSet.new(fields, [("rule", rule)]) catch e { return e.mistake }
+  none
+}
+
+test "a stand-in is accepted just when its field could be compared with it for equality" {
+  fields: [(Text, Kind)] = [("entry", each(kinds))]
+  constant = each(constants())
+  plain = field("entry")
+  with_stand_in = field_or("entry", constant)
+  rule = each(
+    Rule.compare(with_stand_in, :equal, plain),
+    Rule.required("entry").when(:negated(compare(plain, :not_equal, with_stand_in))),
+  )
+
+  can_compare = mistake_in(Rule.compare(plain, :equal, constant), fields) is none
+  expect mistake_in(rule, fields) == if can_compare { none } else { :unfit_stand_in("entry") }
+}
+
+test "a field of any kind is read as its stand-in when it's blank, and only then" {
+  fields: [(Text, Kind)] = [("entry", each(kinds))]
+  constant = each(constants())
+  plain = RuleSet.new(fields, [
+    ("rule", Rule.compare(field("entry"), :not_equal, constant)),
+  ]) catch _ {
+    return
+  }
+
+  rules =
+    RuleSet.new(fields, [("rule", Rule.compare(field_or("entry", constant), :not_equal, constant))])
+  for input in inputs {
+    record = Map<Text, Text>.of_pairs([("entry", input)])
+    expect rules.check(record, rejected: ["entry"]).verdicts["rule"] == :undecided(["entry"])
+    if input == "" {
+      expect rules.check(record).verdicts["rule"] == :failed(["entry"])
+    } else {
+      expect rules.check(record) == plain.check(record)
+    }
+  }
+}
+
+test "a stand-in excuses no mistake, and an unfit one is never overlooked" (
+  left: Side,
+  relation: Relation,
+  right: Side,
+) {
+  plain = Rule.compare(left.term(), relation, right.term())
+  uses_first = mistake_in(plain, [("second", :text)]) == :no_such_field("first")
+  for constant in constants() {
+    first = field_or("first", constant)
+    rule = Rule.compare(left.term(first), relation, right.term(first))
+    expect mistake_in(rule, [("second", :text)]) == mistake_in(plain, [("second", :text)])
+
+    for kind in kinds {
+      fields: [(Text, Kind)] = [("first", kind), ("second", kind)]
+      is_unfit = uses_first
+        and mistake_in(Rule.compare(field("first"), :equal, constant), fields) is not none
+      added: Mistake? = if is_unfit { :unfit_stand_in("first") } else { none }
+      expect mistake_in(rule, fields) == (mistake_in(plain, fields) else added)
+    }
+  }
 }
