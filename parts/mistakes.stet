@@ -129,6 +129,8 @@ fn Comparison.stand_in_mistake(self, kinds: Map<Text, Kind>) -> Mistake? {
 
 // A constant can stand in for a field just when the two could be compared for equality.
 fn StandIn.fits(self, name: Str, kinds: Map<Text, Kind>) -> Bool {
+  proved require fits_its_scale(:field(name, self))
+
   claim result == is_fit_stand_in(self, name, kinds)
 
   match self {
