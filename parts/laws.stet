@@ -204,6 +204,104 @@ pub proof fn a_valid_record_has_its_dates_in_order(
   }
 }
 
+// The same for a stand-in, in cents: leaving the discount out never gets a wrong total accepted.
+pub proof fn a_valid_order_has_the_right_total(
+  fields: [(Text, Kind)],
+  rules: [(Text, Rule)],
+  record: Map<Text, Text>,
+  rejected: [Text],
+  price: Text,
+  discount: Text,
+  total: Text,
+) {
+  require fields.has((price, :decimal(2))), fields.has((discount, :decimal(2)))
+  require fields.has((total, :decimal(2)))
+
+  claim if field(price).minus(field_or(discount, number(0))) returns net
+      and Rule.compare(net, :equal, field(total)) returns sum
+      and any (_, rule) in rules { identical(rule, sum) }
+      and RuleSet.new(fields, rules) returns accepted
+      and accepted.check(record, rejected).is_valid()
+      and cents_in(record, price) is some(charged)
+      and cents_in(record, total) is some(due) {
+    due == charged - (cents_in(record, discount) else 0)
+  }
+
+  valid_means_every_rule_is_kept(fields, rules, record, rejected)
+  if field(price).minus(field_or(discount, number(0))) returns net
+      and Rule.compare(net, :equal, field(total)) returns sum
+      and any (_, rule) in rules { identical(rule, sum) }
+      and RuleSet.new(fields, rules) returns accepted
+      and accepted.check(record, rejected).is_valid()
+      and cents_in(record, price) is some(charged)
+      and cents_in(record, total) is some(due) {
+    spec entries = read_entries(accepted.kinds, record, rejected)
+    prove accepted.kinds.get(price) == :decimal(2) and accepted.kinds.get(total) == :decimal(2)
+    prove accepted.kinds.get(discount) == :decimal(2)
+    prove entry_of(entries, price) == Kind.decimal(2).read(record.get(price) else "")
+    prove entry_of(entries, discount) == Kind.decimal(2).read(record.get(discount) else "")
+    prove entry_of(entries, total) == Kind.decimal(2).read(record.get(total) else "")
+    prove is_reading(entry_of(entries, price), charged, 2)
+    prove is_reading(entry_of(entries, total), due, 2)
+    prove quantity_of(field_or(discount, number(0)), entries) is :number(n)
+      and n * 100 == (cents_in(record, discount) else 0) * one
+    prove truth_of(sum.violation, entries) is :no
+    prove quantity_of(field(price), entries) is :number(n) and n * 100 == charged * one
+    prove quantity_of(field(total), entries) is :number(n) and n * 100 == due * one
+    prove quantity_of(net, entries) is :number(n)
+      and n * 100 == (charged - (cents_in(record, discount) else 0)) * one
+    prove quantity_of(net, entries) == quantity_of(field(total), entries)
+    prove due == charged - (cents_in(record, discount) else 0)
+  }
+}
+
+spec fn cents_in(record: Map<Text, Text>, name: Text) -> Int? {
+  entered = unicode.trim(record.get(name) else "")
+  if entered.is_empty() { none } else { decimal.read_entered(entered, 2) }
+}
+
+// A stand-in is accepted just when it's one constant, and the field could be compared with it for
+// equality. The rule that has it here compares the field with itself, so nothing else is at fault.
+pub proof fn a_stand_in_is_accepted_as_an_equality_is(
+  kinds: Map<Text, Kind>,
+  name: Text,
+  stand_in: Term,
+) {
+  spec with_stand_in = Rule.compare(field_or(name, stand_in), :equal, field(name))
+  spec equality = Rule.compare(field(name), :equal, stand_in)
+
+  claim is_acceptable(with_stand_in, kinds)
+    == (is_constant(stand_in) and is_acceptable(equality, kinds))
+
+  spec entries: Entries = Map()
+  prove truth_of(with_stand_in.violation, entries) is :no
+  prove not always_fails(with_stand_in)
+  if with_stand_in.violation is :comparison(comparison) {
+    prove comparison.summands is [left, right]
+      and left.operand == :field(name, stand_in.as_stand_in())
+      and right.operand == :field(name, :absent)
+      and not left.is_subtracted
+      and right.is_subtracted
+      and comparison.relation is :not_equal
+    prove is_comparable(comparison, kinds) == kinds.has(name)
+    prove has_fit_stand_ins(comparison, kinds)
+      == is_fit_stand_in(stand_in.as_stand_in(), name, kinds)
+  }
+
+  if is_constant(stand_in) and equality.violation is :comparison(comparison) {
+    prove comparison.summands is [left, right]
+      and left.operand == :field(name, :absent)
+      and right.operand == stand_in.summands[0].operand
+      and not left.is_subtracted
+      and right.is_subtracted
+      and comparison.relation is :not_equal
+    prove truth_of(equality.violation, entries) is :no
+    prove not always_fails(equality)
+    prove has_fit_stand_ins(comparison, kinds)
+    prove is_comparable(comparison, kinds) == is_fit_stand_in(stand_in.as_stand_in(), name, kinds)
+  }
+}
+
 // If one order of the rules is accepted, so is every other.
 pub proof fn any_order_is_accepted(
   fields: [(Text, Kind)],
