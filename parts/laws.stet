@@ -236,7 +236,6 @@ pub proof fn a_valid_order_has_the_right_total(
       and cents_in(record, price) is some(charged)
       and cents_in(record, total) is some(due) {
     spec entries = read_entries(accepted.kinds, record, rejected)
-    prove accepted.kinds.get(price) == :decimal(2) and accepted.kinds.get(total) == :decimal(2)
     prove accepted.kinds.get(discount) == :decimal(2)
     prove entry_of(entries, price) == Kind.decimal(2).read(record.get(price) else "")
     prove entry_of(entries, discount) == Kind.decimal(2).read(record.get(discount) else "")
@@ -245,13 +244,13 @@ pub proof fn a_valid_order_has_the_right_total(
     prove is_reading(entry_of(entries, total), due, 2)
     prove quantity_of(field_or(discount, number(0)), entries) is :number(n)
       and n * 100 == (cents_in(record, discount) else 0) * one
+
+    // The record is valid, so it keeps the rule, and its two sides come to the same amount.
     prove truth_of(sum.violation, entries) is :no
-    prove quantity_of(field(price), entries) is :number(n) and n * 100 == charged * one
     prove quantity_of(field(total), entries) is :number(n) and n * 100 == due * one
     prove quantity_of(net, entries) is :number(n)
       and n * 100 == (charged - (cents_in(record, discount) else 0)) * one
     prove quantity_of(net, entries) == quantity_of(field(total), entries)
-    prove due == charged - (cents_in(record, discount) else 0)
   }
 }
 
@@ -374,6 +373,8 @@ pub proof fn accepted_sides_are_comparable(
     prove difference.summands.size == 2 and left.summands.size == 1 and right.summands.size == 1
     prove difference.summands[0].operand == left.summands[0].operand
       and difference.summands[1].operand == right.summands[0].operand
+
+    // So both sides come to text, which can be compared for equality.
     prove quantity_of(left, entries) is :text(_) and quantity_of(right, entries) is :text(_)
     prove scale_of(difference.summands[0].operand, kinds) is some(:text)
   }
