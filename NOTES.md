@@ -23,11 +23,12 @@ None.
   dropped, and a moment's leap second is read as the next second. A time of day can't have one.
 - A decimal is limited by its places: it has to fit in a Stet Decimal that has that many.
 - Times of day don't wrap at midnight, so 23:00 doesn't precede 01:00.
-- Wherever a side names a field, it can give it a stand-in: one constant that's used there when the
-  field is blank. It belongs to that one use, and everywhere else the field is still blank.
-- A failure that rests on a stand-in names the blank field.
-- A stand-in is accepted just when comparing its field with it for equality would be. One that's a
-  field or a sum is refused, and a stand-in excuses no other mistake.
+- A stand-in needn't be a value that could be entered. An integer field can be compared with 1.5, so
+  1.5 can stand in for it.
+- If a blank field with no stand-in decides a comparison, a failure names that field, and not the
+  comparison's blank fields that have stand-ins.
+- A stand-in that doesn't fit is refused as `:unfit_stand_in(field)`. If its comparison has another
+  mistake too, that one is reported instead.
 - Spaces around an entry are ignored, except in free text. Text and choices are compared exactly,
   including their case.
 - Spaces around an option are ignored too, so a rule tests for the option `" firm"` as `"firm"`.

@@ -62,25 +62,67 @@ has a negative length. A night shift needs moments.
 | Rule | It fails if |
 |-|-|
 | `Rule.precedes(a, b)` | Both are filled, and a isn't strictly before b |
-| `Rule.compare(left, relation, right)` | All its fields are filled, and the relation doesn't hold |
+| `Rule.compare(left, relation, right)` | Each of its fields is filled, or is blank and has a stand-in, and the relation doesn't hold |
 | `Rule.required(a)`, `Rule.forbidden(a)` | The field is blank, or filled |
 | `Rule.exactly_one(group)`, `at_least_one`, `at_most_one`, `all_or_none` | The wrong number of the fields are filled |
 | `Rule.excluding(condition)` | The condition is true |
 | `rule.when(condition)` | The condition is true, and the rule fails |
 
 - A **relation** is `:less`, `:at_most`, `:equal`, `:not_equal`, `:at_least` or `:greater`.
-- Each **side** is `field(name)` or a constant, or several joined by `.plus(…)` and `.minus(…)`.
-  Durations are days for dates, and seconds for times. Text can only be equal or not. A blank field
-  doesn't count as zero: it makes `Rule.compare` pass, so add `Rule.required` for one that matters.
-  For the same reason, a password and its confirmation need `Rule.all_or_none` as well as a
-  comparison, or a blank confirmation would pass.
+- Each **side** is `field(name)`, `field_or(name, stand_in)` or a constant, or several joined by
+  `.plus(…)` and `.minus(…)`. Durations are days for dates, and seconds for times. Text can only be
+  equal or not.
 - A **condition** is `filled(a)`, `blank(a)`, `equals(a, "text")`, `compare(left, relation, right)`,
-  `all_of([…])`, `any_of([…])`, `:at_least(n, […])` or `:negated(condition)`. A comparison with a
-  blank field is false, and so its negation is true.
+  `all_of([…])`, `any_of([…])`, `:at_least(n, […])` or `:negated(condition)`.
 
 `RuleSet.new` fails with a `DeclarationError` for a name that's used twice, a field that isn't
-declared, sides that can't be compared, text that a field can't hold, or a rule that would fail with
-every field unknown.
+declared, sides that can't be compared, text that a field can't hold, a stand-in that doesn't fit its
+field, or a rule that would fail with every field unknown.
+
+### Blank fields and stand-ins
+A blank field doesn't count as zero. Unless it has a stand-in, it makes `Rule.compare` pass whatever
+the other fields hold, so add `Rule.required` for one that matters. A password and its confirmation
+need `Rule.all_or_none` as well as a comparison, or a blank confirmation would pass. As a condition,
+such a comparison is false, and so its negation is true.
+
+For an optional field, write `field_or(name, stand_in)`. The *stand-in* is one constant that's used
+there when the field is blank. This order form has its total checked with or without shipping and a
+discount:
+
+```stet
+import forms/fieldrules { Rule, RuleSet, field, field_or, number }
+
+fn main() {
+  due = field("price").plus(field_or("shipping", number(0))).minus(field_or("discount", number(0)))
+  rules = RuleSet.new(
+    [
+      ("price", :decimal(2)),
+      ("shipping", :decimal(2)),
+      ("discount", :decimal(2)),
+      ("total", :decimal(2)),
+    ],
+    [
+      ("sum", Rule.compare(due, :equal, field("total"))),
+      ("price", Rule.required("price")),
+      ("total", Rule.required("total")),
+    ],
+  )
+
+  report = rules.check(Map.of_pairs([("price", "100.00"), ("total", "1.00")]))
+  if report.verdicts["sum"] is :failed(fields) { Console.print("see {fields.join(", ")}") }
+}
+```
+
+This prints `see price, shipping, discount, total`. A failure that rests on a stand-in names the
+blank field, since filling it might mend the record.
+
+- A stand-in works for every kind of field, in a rule's comparison or a condition's.
+- It belongs to that one use of the field. Everywhere else the field is still blank, so `required`
+  fails for it and a group doesn't count it. Another use can have a different stand-in, or none.
+- It's never used for a field that's invalid or rejected, even a blank one that's rejected.
+- `RuleSet.new` accepts it just when it would accept comparing the field with that constant for
+  equality. So a number can't stand in for a date, and a choice's stand-in must be an option. A field
+  or a sum is refused too.
 
 ## Verdicts
 - `:passed`
@@ -93,10 +135,10 @@ field twice, as `any_of([filled("a"), blank("a")])` does, may be undecided even 
 correction would give the same verdict.
 
 ## What's proved
-These hold for any accepted rule set and any record (parts/laws.stet):
+These hold for any accepted rule set, with or without stand-ins, and any record (parts/laws.stet):
 - A failure names at least one field and no invalid one. The rule still fails in any record where
-  those fields are unchanged and not rejected. So no rule fails on account of an unknown value
-  alone.
+  those fields, blank ones included, are unchanged and not rejected. So no rule fails on account of
+  an unknown value alone.
 - A failed rule still fails, and a passed one still passes, however the invalid fields are corrected
   or cleared.
 - An undecided rule names at least one field, and only invalid ones.
@@ -111,6 +153,9 @@ Those verdicts are about the rule that you wrote:
   it should. That's claimed on each builder of a rule, a condition or a side, so it covers any
   nesting. Conditions follow Kleene's logic, and sums are exact (parts/intent.stet,
   parts/meaning.stet).
+- `field_or` comes to its stand-in when the field is blank and isn't rejected, and is otherwise the
+  same as `field`. So with the rule `price - discount (0 if blank) = total` on decimals with two
+  places, a valid record that has a price and a total has the right total, to the cent.
 - A number, a date or a time has exactly the value that Stet's own parser reads, down to a moment's
   microseconds. Unless it's blank or rejected, it's invalid just when that parser refuses it, and a
   choice just when it isn't an option, ignoring spaces around either (parts/entries.stet).
@@ -121,12 +166,13 @@ Those verdicts are about the rule that you wrote:
 ### Where the proofs stop
 - The stack limits how deeply conditions can be nested. A depth of 10,000 is tested.
 - That the work grows in proportion to a rule's size, however it's nested, is only tested
-  (tests/growth.tests). `RuleSet.new` also searches a choice's options once for each test of it.
+  (tests/growth.tests). `RuleSet.new` also searches a choice's options once for each test of it,
+  and once for each stand-in.
 - Which text counts as a number, a date or a time is up to Stet's parsers, and is only tested here,
   by examples.
 - The proof about `RuleSet.new` looks at a rule once it's built. That the rule still has every field
-  that you named is only tested. So is which kinds a constant goes with, as `date(d)` does with
-  `:date`.
+  and stand-in that you gave it is only tested. So is which kinds a constant goes with, as `date(d)`
+  does with `:date`.
 - `amount` is generic. It's proved for a Decimal with two places, and the conversion that it calls
   is proved for every number of places.
 - Which mistake and name a `DeclarationError` reports, its message, and the order of a report's
