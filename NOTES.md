@@ -4,6 +4,8 @@
 None.
 
 ## What must always hold
+Where one of these compares two checks, both are given the same today.
+
 1. A rule never fails on account of an unknown value alone.
 2. A rule reported as failed still fails however the unknown fields are corrected.
 3. Every failure names the fields that were enough to decide it.
@@ -13,6 +15,13 @@ None.
 7. A stand-in is used only for a blank field, and never for an invalid or rejected one.
 8. A failed rule still fails in any record where the fields that it names are unchanged and not
    rejected, blank ones included.
+9. Given today, a limit makes an entry invalid just when it's outside it. A valid record has every
+   filled field within its limits.
+10. An entry outside its limits gives every rule the verdict that it would get if the caller had
+    rejected that field.
+11. Every invalid field has exactly one reason, and it's true of that entry. No other field has one.
+12. A reason's sentence never repeats the entry.
+13. The package never reads a clock.
 
 ## Other rules
 - An invalid entry is neither present nor absent, since clearing it is a correction. So "exactly one
@@ -37,5 +46,14 @@ None.
   of times of day can be used beside moments, and the reverse, since both are seconds.
 - A field that's listed twice in a group counts once.
 - A field of the record that isn't declared is ignored. If the caller rejects it, it's still reported
-  as invalid.
+  as invalid, and has that reason.
 - A field that the caller rejects is unknown even if it's blank.
+- A limit is compared with the value that's read. So 18:00:00.0009 is within a most of 18:00, since
+  its last digit is dropped.
+- A field's least and most are given together. Giving a field limits twice is refused, so that
+  neither is silently lost.
+- A mistake in a field's limits is reported before any mistake in a rule.
+- Limits that no entry could meet are accepted unless the least is above the most, as with an
+  integer from 1.2 to 1.8. Such a field can only be blank.
+- A number that's too large for its kind doesn't fit its kind, even if it's above its most too.
+- A sentence gives a moment in UTC, whatever offset the entry has.
