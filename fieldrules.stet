@@ -3,7 +3,7 @@
 
 pub module
 
-part parts/entries, parts/comparisons, parts/conditions, parts/rules, parts/mistakes
+part parts/entries, parts/reasons, parts/comparisons, parts/conditions, parts/rules, parts/mistakes
 part parts/meaning, parts/intent, parts/well_formed, parts/lemmas, parts/laws
 
 // A record's fields and the rules between them. Build it once, and check many records with it.
@@ -15,7 +15,12 @@ pub data Report {
   invalid: List<Text>,
   // Each rule's verdict by its name, in the order that the rules were declared.
   verdicts: Map<Text, Verdict>,
+  // Why each of the invalid fields is invalid, in the same order.
+  reasons: Map<Text, Reason> = Map(),
 }
+
+// What the rules see of a record, and why each unknown entry is unknown.
+type Reading { entries: Entries, reasons: Map<Text, Reason> }
 
 // Takes the name and kind of each field, and the name of each rule with the rule itself.
 pub fn RuleSet.new(fields: [(Text, Kind)], rules: [(Text, Rule)]) -> RuleSet
@@ -62,7 +67,7 @@ pub fn RuleSet.new(fields: [(Text, Kind)], rules: [(Text, Rule)]) -> RuleSet
 // that it leaves out is blank. `rejected` names the fields that the caller's own checks have found
 // invalid, such as a malformed email address, so that those are unknown too.
 pub fn RuleSet.check(self, record: Map<Text, Text>, rejected: [Text] = []) -> Report {
-  spec read = read_entries(@kinds, record, rejected)
+  spec read = read_record(@kinds, record, rejected).entries
 
   claim never panics except ["deep recursion"]
   claim terminates
@@ -77,19 +82,19 @@ pub fn RuleSet.check(self, record: Map<Text, Text>, rejected: [Text] = []) -> Re
   }
 
   // The laws compare two calls, so they need to know exactly what each verdict is computed from.
-  claim read_entries(@kinds, record, rejected) returns _
+  claim read_record(@kinds, record, rejected) returns _
   claim every name, rule in @rules {
     rule.verdict(read) returns _ and result.verdicts.get(name) == rule.verdict(read)
   }
 
-  entries = read_entries(@kinds, record, rejected)
+  Reading { entries, reasons } = take read_record(@kinds, record, rejected)
   var verdicts = Map<Text, Verdict>()
   for name, rule in @rules {
     proof well_formed_can_be_evaluated(rule.violation, @kinds, entries)
     verdicts[name] = rule.verdict(entries)
   }
 
-  Report { invalid: entries.keys().filter(name => entry_of(entries, name) is :unknown), verdicts }
+  Report { invalid: reasons.keys(), verdicts, reasons }
 }
 
 // Returns true if no entry is invalid and every rule passed.
@@ -116,10 +121,10 @@ fn kinds_of(fields: [(Text, Kind)]) -> Map<Text, Kind> {
   kinds
 }
 
-fn read_entries(kinds: Map<Text, Kind>, record: Map<Text, Text>, rejected: [Text]) -> Entries {
-  claim fit_their_kinds(result, kinds)
+fn read_record(kinds: Map<Text, Kind>, record: Map<Text, Text>, rejected: [Text]) -> Reading {
+  claim fit_their_kinds(result.entries, kinds)
   claim every name: Text {
-    entry_of(result, name)
+    entry_of(result.entries, name)
       == if rejected.has(name) {
         :unknown
       } else if kinds.get(name) is some(kind) {
@@ -129,8 +134,27 @@ fn read_entries(kinds: Map<Text, Kind>, record: Map<Text, Text>, rejected: [Text
       }
   }
 
-  var entries = Entries()
-  for name, kind in kinds { entries[name] = kind.read(record.get(name) else "") }
-  for name in rejected { entries[name] = :unknown }
-  entries
+  rejected_names = Set.of(rejected)
+  var entries = Entries(), reasons = Map<Text, Reason>()
+  for name, kind in kinds {
+    entry = kind.read(record.get(name) else "")
+    reason: Reason? = if rejected_names.has(name) {
+      :rejected
+    } else if entry is :unknown {
+      :wrong_kind(kind)
+    } else {
+      none
+    }
+
+    entries[name] = if reason is none { entry } else { :unknown }
+    if take reason is some(found) { reasons[name] = found }
+  }
+
+  // The caller may also reject a field that isn't declared.
+  for name in rejected {
+    entries[name] = :unknown
+    reasons[name] = :rejected
+  }
+
+  Reading { entries, reasons }
 }

@@ -18,8 +18,11 @@ pub proof fn named_fields_are_enough(
 
   claim rules.check(other, other_rejected).verdicts.get(rule) is some(:failed(_))
 
-  if read_entries(rules.kinds, record, rejected) returns entries
-      and read_entries(rules.kinds, other, other_rejected) returns other_entries {
+  if read_record(rules.kinds, record, rejected) returns Reading { entries, .. }
+      and read_record(rules.kinds, other, other_rejected) returns Reading {
+        entries: other_entries,
+        ..,
+      } {
     spec violation = rules.rules[rule].violation
     prove every name: Text {
       if is_ground(violation, entries, name) {
@@ -55,8 +58,11 @@ pub proof fn verdicts_survive_correction(
   claim if earlier is some(:passed) { later is some(:passed) }
 
   if earlier is some(:failed(_) | :passed)
-      and read_entries(rules.kinds, record, rejected) returns entries
-      and read_entries(rules.kinds, corrected, still_rejected) returns corrected_entries {
+      and read_record(rules.kinds, record, rejected) returns Reading { entries, .. }
+      and read_record(rules.kinds, corrected, still_rejected) returns Reading {
+        entries: corrected_entries,
+        ..,
+      } {
     spec violation = rules.rules[rule].violation
     prove every name: Text {
       if is_ground(violation, entries, name) {
@@ -89,7 +95,7 @@ pub proof fn only_known_fields_are_blamed(
   }
 
   if report.verdicts.get(rule) is some(:failed(fields) | :undecided(fields))
-      and read_entries(rules.kinds, record, rejected) returns entries {
+      and read_record(rules.kinds, record, rejected) returns Reading { entries, .. } {
     spec violation = rules.rules[rule].violation
     prove every name in fields {
       (entry_of(entries, name) is :unknown) == (truth_of(violation, entries) is :unknown)
@@ -127,7 +133,7 @@ pub proof fn valid_means_every_rule_is_kept(
   rejected: [Text],
 ) {
   claim if RuleSet.new(fields, rules) returns accepted {
-    entries = read_entries(accepted.kinds, record, rejected)
+    entries = read_record(accepted.kinds, record, rejected).entries
     accepted.check(record, rejected).is_valid()
       == (rejected.size == 0
         and every (name, kind) in fields { kind.read(record.get(name) else "") is not :unknown }
@@ -135,7 +141,7 @@ pub proof fn valid_means_every_rule_is_kept(
   }
 
   if RuleSet.new(fields, rules) returns accepted {
-    spec entries = read_entries(accepted.kinds, record, rejected)
+    spec entries = read_record(accepted.kinds, record, rejected).entries
     spec report = accepted.check(record, rejected)
     if rejected.first() is some(name) { prove report.invalid.has(name) }
     if report.invalid.first() is some(name) { prove entry_of(entries, name) is :unknown }
@@ -192,7 +198,7 @@ pub proof fn a_valid_record_has_its_dates_in_order(
       and accepted.check(record, rejected).is_valid()
       and time.Date.parse(unicode.trim(record.get(start) else "")) is some(first)
       and time.Date.parse(unicode.trim(record.get(end) else "")) is some(last) {
-    spec entries = read_entries(accepted.kinds, record, rejected)
+    spec entries = read_record(accepted.kinds, record, rejected).entries
     prove accepted.kinds.get(start) == :date and accepted.kinds.get(end) == :date
     prove entry_of(entries, start) == Kind.date.read(record.get(start) else "")
     prove entry_of(entries, end) == Kind.date.read(record.get(end) else "")
@@ -235,7 +241,7 @@ pub proof fn a_valid_order_has_the_right_total(
       and accepted.check(record, rejected).is_valid()
       and cents_in(record, price) is some(charged)
       and cents_in(record, total) is some(due) {
-    spec entries = read_entries(accepted.kinds, record, rejected)
+    spec entries = read_record(accepted.kinds, record, rejected).entries
     prove accepted.kinds.get(discount) == :decimal(2)
     prove entry_of(entries, price) == Kind.decimal(2).read(record.get(price) else "")
     prove entry_of(entries, discount) == Kind.decimal(2).read(record.get(discount) else "")
@@ -351,7 +357,7 @@ pub proof fn accepted_sides_are_comparable(
   require is_well_formed(compare(left, relation, right), kinds)
     or is_well_formed(Rule.compare(left, relation, right).violation, kinds)
 
-  spec entries = read_entries(kinds, record, rejected)
+  spec entries = read_record(kinds, record, rejected).entries
 
   claim outcome_of(quantity_of(left, entries), relation, quantity_of(right, entries))
     is not :incomparable

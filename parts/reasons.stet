@@ -1,0 +1,40 @@
+// Why a field is invalid, for a program and for the person who fills in the form.
+
+part of fieldrules
+
+import unicode
+
+// An invalid field gets the first of these that applies. None holds the entry, which may be a
+// password.
+pub type Reason =
+  // The caller rejected it.
+  | rejected
+  // It doesn't fit this kind, which is its field's.
+  | wrong_kind(Kind)
+
+// Returns a complaint in plain English. The name is the field's, or its label on the form.
+pub fn Reason.sentence(self, name: Str) -> Text {
+  match self {
+    :rejected => "{name} wasn't accepted."
+    :wrong_kind(kind) => "{name} must be {kind.wanted()}."
+  }
+}
+
+fn Kind.wanted(self) -> Text {
+  match self {
+    :text => "text"
+    :choice(options) => {
+      // An option that has only spaces is entered by leaving the field blank.
+      listed = options.filter(option => not unicode.trim(option).is_empty())
+      if listed.is_empty() { return "left blank" }
+      "one of {listed.map(option => "\"{unicode.trim(option)}\"").join(", ")}"
+    }
+    // A number that overflows doesn't fit either, and the sentence has to be true of it too.
+    :integer => "a whole number, and not too large"
+    :decimal(places) =>
+      "a number with at most {places.with_noun("decimal place")}, and not too large"
+    :date => "a real date, written as YYYY-MM-DD"
+    :time_of_day => "a time on the 24-hour clock, written as HH:MM or HH:MM:SS"
+    :moment => "a date and time with its offset from UTC, written as YYYY-MM-DDTHH:MM:SS+HH:MM"
+  }
+}
