@@ -7,8 +7,13 @@ part parts/entries, parts/reasons, parts/comparisons, parts/conditions, parts/ru
 part parts/meaning, parts/intent, parts/well_formed, parts/lemmas, parts/laws
 
 // A record's fields and the rules between them. Build it once, and check many records with it.
-pub type RuleSet { kinds: Map<Text, Kind>, rules: Map<Text, Rule> }
-  claim every _, rule in @rules { is_acceptable(rule, @kinds) }
+pub type RuleSet { form: Form, rules: Map<Text, Rule> }
+  claim every _, rule in @rules { is_acceptable(rule, @form) }
+
+// The declared fields, by their names.
+type Form = Map<Text, Field>
+
+type Field { kind: Kind }
 
 pub data Report {
   // The fields that were treated as unknown. Each needs one complaint of its own.
@@ -28,12 +33,12 @@ pub fn RuleSet.new(fields: [(Text, Kind)], rules: [(Text, Rule)]) -> RuleSet
   claim never panics except ["deep recursion"]
   claim terminates
   claim succeeds
-    == (kinds_of(fields) returns declared
+    == (form_of(fields) returns declared
       and rules.all_distinct(named => named.0)
       and every (_, rule) in rules { is_acceptable(rule, declared) })
 
-  claim if succeeds { identical(result.kinds, kinds_of(fields)) }
-  claim if succeeds { are_kinds_of(result.kinds, fields) }
+  claim if succeeds { identical(result.form, form_of(fields)) }
+  claim if succeeds { is_form_of(result.form, fields) }
   claim if succeeds {
     every (name, rule) in rules { identical(result.rules.get(name), some(rule)) }
   }
@@ -44,8 +49,8 @@ pub fn RuleSet.new(fields: [(Text, Kind)], rules: [(Text, Rule)]) -> RuleSet
     }
   }
 
-  kinds = kinds_of(fields)
-  nothing_known: Entries = Map.of(kinds.keys(), name => (name, :unknown))
+  form = form_of(fields)
+  nothing_known: Entries = Map.of(form.keys(), name => (name, :unknown))
   var named_rules = Map<Text, Rule>()
   for at, (name, rule) in rules {
     invariant every each: Text {
@@ -53,21 +58,21 @@ pub fn RuleSet.new(fields: [(Text, Kind)], rules: [(Text, Rule)]) -> RuleSet
     }
 
     if named_rules.has(name) { fail DeclarationError { name, mistake: :duplicate_rule } }
-    if rule.mistake(kinds, nothing_known) is some(mistake) {
+    if rule.mistake(form, nothing_known) is some(mistake) {
       fail DeclarationError { name, mistake }
     }
 
     named_rules[name] = rule
   }
 
-  RuleSet { kinds, rules: named_rules }
+  RuleSet { form, rules: named_rules }
 }
 
 // Gives every rule a verdict. The record has the text that was entered in each field, and a field
 // that it leaves out is blank. `rejected` names the fields that the caller's own checks have found
 // invalid, such as a malformed email address, so that those are unknown too.
 pub fn RuleSet.check(self, record: Map<Text, Text>, rejected: [Text] = []) -> Report {
-  spec read = read_record(@kinds, record, rejected).entries
+  spec read = read_record(@form, record, rejected).entries
 
   claim never panics except ["deep recursion"]
   claim terminates
@@ -82,15 +87,15 @@ pub fn RuleSet.check(self, record: Map<Text, Text>, rejected: [Text] = []) -> Re
   }
 
   // The laws compare two calls, so they need to know exactly what each verdict is computed from.
-  claim read_record(@kinds, record, rejected) returns _
+  claim read_record(@form, record, rejected) returns _
   claim every name, rule in @rules {
     rule.verdict(read) returns _ and result.verdicts.get(name) == rule.verdict(read)
   }
 
-  Reading { entries, reasons } = take read_record(@kinds, record, rejected)
+  Reading { entries, reasons } = take read_record(@form, record, rejected)
   var verdicts = Map<Text, Verdict>()
   for name, rule in @rules {
-    proof well_formed_can_be_evaluated(rule.violation, @kinds, entries)
+    proof well_formed_can_be_evaluated(rule.violation, @form, entries)
     verdicts[name] = rule.verdict(entries)
   }
 
@@ -104,31 +109,31 @@ pub fn Report.is_valid(self) -> Bool {
   @invalid.is_empty() and @verdicts.all((_, verdict) => verdict is :passed)
 }
 
-fn kinds_of(fields: [(Text, Kind)]) -> Map<Text, Kind> {
+fn form_of(fields: [(Text, Kind)]) -> Form {
   claim succeeds == fields.all_distinct(named => named.0)
-  claim if succeeds { are_kinds_of(result, fields) }
+  claim if succeeds { is_form_of(result, fields) }
 
-  var kinds = Map<Text, Kind>()
+  var form = Form()
   for at, (name, kind) in fields {
     invariant every each: Text {
-      kinds.has(each) == any (earlier, _) in fields[..at] { earlier == each }
+      form.has(each) == any (earlier, _) in fields[..at] { earlier == each }
     }
 
-    if kinds.has(name) { fail DeclarationError { name, mistake: :duplicate_field } }
-    kinds[name] = kind
+    if form.has(name) { fail DeclarationError { name, mistake: :duplicate_field } }
+    form[name] = Field { kind }
   }
 
-  kinds
+  form
 }
 
-fn read_record(kinds: Map<Text, Kind>, record: Map<Text, Text>, rejected: [Text]) -> Reading {
-  claim fit_their_kinds(result.entries, kinds)
+fn read_record(form: Form, record: Map<Text, Text>, rejected: [Text]) -> Reading {
+  claim fit_their_kinds(result.entries, form)
   claim every name: Text {
     entry_of(result.entries, name)
       == if rejected.has(name) {
         :unknown
-      } else if kinds.get(name) is some(kind) {
-        kind.read(record.get(name) else "")
+      } else if form.get(name) is some(declared) {
+        declared.kind.read(record.get(name) else "")
       } else {
         :blank
       }
@@ -136,12 +141,12 @@ fn read_record(kinds: Map<Text, Kind>, record: Map<Text, Text>, rejected: [Text]
 
   rejected_names = Set.of(rejected)
   var entries = Entries(), reasons = Map<Text, Reason>()
-  for name, kind in kinds {
-    entry = kind.read(record.get(name) else "")
+  for name, declared in form {
+    entry = declared.kind.read(record.get(name) else "")
     reason: Reason? = if rejected_names.has(name) {
       :rejected
     } else if entry is :unknown {
-      :wrong_kind(kind)
+      :wrong_kind(declared.kind)
     } else {
       none
     }

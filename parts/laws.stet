@@ -18,8 +18,8 @@ pub proof fn named_fields_are_enough(
 
   claim rules.check(other, other_rejected).verdicts.get(rule) is some(:failed(_))
 
-  if read_record(rules.kinds, record, rejected) returns Reading { entries, .. }
-      and read_record(rules.kinds, other, other_rejected) returns Reading {
+  if read_record(rules.form, record, rejected) returns Reading { entries, .. }
+      and read_record(rules.form, other, other_rejected) returns Reading {
         entries: other_entries,
         ..,
       } {
@@ -58,8 +58,8 @@ pub proof fn verdicts_survive_correction(
   claim if earlier is some(:passed) { later is some(:passed) }
 
   if earlier is some(:failed(_) | :passed)
-      and read_record(rules.kinds, record, rejected) returns Reading { entries, .. }
-      and read_record(rules.kinds, corrected, still_rejected) returns Reading {
+      and read_record(rules.form, record, rejected) returns Reading { entries, .. }
+      and read_record(rules.form, corrected, still_rejected) returns Reading {
         entries: corrected_entries,
         ..,
       } {
@@ -95,7 +95,7 @@ pub proof fn only_known_fields_are_blamed(
   }
 
   if report.verdicts.get(rule) is some(:failed(fields) | :undecided(fields))
-      and read_record(rules.kinds, record, rejected) returns Reading { entries, .. } {
+      and read_record(rules.form, record, rejected) returns Reading { entries, .. } {
     spec violation = rules.rules[rule].violation
     prove every name in fields {
       (entry_of(entries, name) is :unknown) == (truth_of(violation, entries) is :unknown)
@@ -133,7 +133,7 @@ pub proof fn valid_means_every_rule_is_kept(
   rejected: [Text],
 ) {
   claim if RuleSet.new(fields, rules) returns accepted {
-    entries = read_record(accepted.kinds, record, rejected).entries
+    entries = read_record(accepted.form, record, rejected).entries
     accepted.check(record, rejected).is_valid()
       == (rejected.size == 0
         and every (name, kind) in fields { kind.read(record.get(name) else "") is not :unknown }
@@ -141,7 +141,7 @@ pub proof fn valid_means_every_rule_is_kept(
   }
 
   if RuleSet.new(fields, rules) returns accepted {
-    spec entries = read_record(accepted.kinds, record, rejected).entries
+    spec entries = read_record(accepted.form, record, rejected).entries
     spec report = accepted.check(record, rejected)
     if rejected.first() is some(name) { prove report.invalid.has(name) }
     if report.invalid.first() is some(name) { prove entry_of(entries, name) is :unknown }
@@ -198,8 +198,8 @@ pub proof fn a_valid_record_has_its_dates_in_order(
       and accepted.check(record, rejected).is_valid()
       and time.Date.parse(unicode.trim(record.get(start) else "")) is some(first)
       and time.Date.parse(unicode.trim(record.get(end) else "")) is some(last) {
-    spec entries = read_record(accepted.kinds, record, rejected).entries
-    prove accepted.kinds.get(start) == :date and accepted.kinds.get(end) == :date
+    spec entries = read_record(accepted.form, record, rejected).entries
+    prove accepted.form.get(start)?.kind == :date and accepted.form.get(end)?.kind == :date
     prove entry_of(entries, start) == Kind.date.read(record.get(start) else "")
     prove entry_of(entries, end) == Kind.date.read(record.get(end) else "")
     prove entry_of(entries, start) is :known(:number(value))
@@ -241,8 +241,8 @@ pub proof fn a_valid_order_has_the_right_total(
       and accepted.check(record, rejected).is_valid()
       and cents_in(record, price) is some(charged)
       and cents_in(record, total) is some(due) {
-    spec entries = read_record(accepted.kinds, record, rejected).entries
-    prove accepted.kinds.get(discount) == :decimal(2)
+    spec entries = read_record(accepted.form, record, rejected).entries
+    prove accepted.form.get(discount)?.kind == :decimal(2)
     prove entry_of(entries, price) == Kind.decimal(2).read(record.get(price) else "")
     prove entry_of(entries, discount) == Kind.decimal(2).read(record.get(discount) else "")
     prove entry_of(entries, total) == Kind.decimal(2).read(record.get(total) else "")
@@ -267,16 +267,12 @@ spec fn cents_in(record: Map<Text, Text>, name: Text) -> Int? {
 
 // A stand-in is accepted just when it's one constant, and the field could be compared with it for
 // equality. The rule that has it here compares the field with itself, so nothing else is at fault.
-pub proof fn a_stand_in_is_accepted_as_an_equality_is(
-  kinds: Map<Text, Kind>,
-  name: Text,
-  stand_in: Term,
-) {
+pub proof fn a_stand_in_is_accepted_as_an_equality_is(form: Form, name: Text, stand_in: Term) {
   spec with_stand_in = Rule.compare(field_or(name, stand_in), :equal, field(name))
   spec equality = Rule.compare(field(name), :equal, stand_in)
 
-  claim is_acceptable(with_stand_in, kinds)
-    == (is_constant(stand_in) and is_acceptable(equality, kinds))
+  claim is_acceptable(with_stand_in, form)
+    == (is_constant(stand_in) and is_acceptable(equality, form))
 
   spec entries: Entries = Map()
   prove truth_of(with_stand_in.violation, entries) is :no
@@ -288,9 +284,8 @@ pub proof fn a_stand_in_is_accepted_as_an_equality_is(
       and not left.is_subtracted
       and right.is_subtracted
       and comparison.relation is :not_equal
-    prove is_comparable(comparison, kinds) == kinds.has(name)
-    prove has_fit_stand_ins(comparison, kinds)
-      == is_fit_stand_in(stand_in.as_stand_in(), name, kinds)
+    prove is_comparable(comparison, form) == form.has(name)
+    prove has_fit_stand_ins(comparison, form) == is_fit_stand_in(stand_in.as_stand_in(), name, form)
   }
 
   if is_constant(stand_in) and equality.violation is :comparison(comparison) {
@@ -302,8 +297,8 @@ pub proof fn a_stand_in_is_accepted_as_an_equality_is(
       and comparison.relation is :not_equal
     prove truth_of(equality.violation, entries) is :no
     prove not always_fails(equality)
-    prove has_fit_stand_ins(comparison, kinds)
-    prove is_comparable(comparison, kinds) == is_fit_stand_in(stand_in.as_stand_in(), name, kinds)
+    prove has_fit_stand_ins(comparison, form)
+    prove is_comparable(comparison, form) == is_fit_stand_in(stand_in.as_stand_in(), name, form)
   }
 }
 
@@ -350,28 +345,28 @@ pub proof fn accepted_sides_are_comparable(
   left: Term,
   relation: Relation,
   right: Term,
-  kinds: Map<Text, Kind>,
+  form: Form,
   record: Map<Text, Text>,
   rejected: [Text],
 ) {
-  require is_well_formed(compare(left, relation, right), kinds)
-    or is_well_formed(Rule.compare(left, relation, right).violation, kinds)
+  require is_well_formed(compare(left, relation, right), form)
+    or is_well_formed(Rule.compare(left, relation, right).violation, form)
 
-  spec entries = read_record(kinds, record, rejected).entries
+  spec entries = read_record(form, record, rejected).entries
 
   claim outcome_of(quantity_of(left, entries), relation, quantity_of(right, entries))
     is not :incomparable
 
   spec difference = left.minus(right)
-  spec tested = if is_well_formed(compare(left, relation, right), kinds) {
+  spec tested = if is_well_formed(compare(left, relation, right), form) {
     relation
   } else {
     complement(relation)
   }
 
   spec comparison = Comparison { summands: difference.summands, relation: tested }
-  prove is_comparable(comparison, kinds)
-  well_formed_can_be_evaluated(:comparison(comparison), kinds, entries)
+  prove is_comparable(comparison, form)
+  well_formed_can_be_evaluated(:comparison(comparison), form, entries)
   prove quantity_of(difference, entries)
     == subtracted(quantity_of(left, entries), quantity_of(right, entries))
   if quantity_of(difference, entries) is :meaningless {
@@ -382,7 +377,7 @@ pub proof fn accepted_sides_are_comparable(
 
     // So both sides come to text, which can be compared for equality.
     prove quantity_of(left, entries) is :text(_) and quantity_of(right, entries) is :text(_)
-    prove scale_of(difference.summands[0].operand, kinds) is some(:text)
+    prove scale_of(difference.summands[0].operand, form) is some(:text)
   }
 }
 

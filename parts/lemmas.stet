@@ -142,12 +142,8 @@ proof fn counting_a_group(
   }
 }
 
-proof fn well_formed_can_be_evaluated(
-  condition: Condition,
-  kinds: Map<Text, Kind>,
-  entries: Entries,
-) {
-  require is_well_formed(condition, kinds), fit_their_kinds(entries, kinds)
+proof fn well_formed_can_be_evaluated(condition: Condition, form: Form, entries: Entries) {
+  require is_well_formed(condition, form), fit_their_kinds(entries, form)
 
   claim can_evaluate(condition, entries)
 
@@ -157,52 +153,47 @@ proof fn well_formed_can_be_evaluated(
       // An operand holds text just when its scale is text, and text is never accepted in a sum.
       prove every summand in comparison.summands {
         if summand.operand.entry(entries) is :known(value) {
-          (value is :text(_)) == (scale_of(summand.operand, kinds) is some(:text))
+          (value is :text(_)) == (scale_of(summand.operand, form) is some(:text))
         }
       }
     }
-    :negated(inner) => well_formed_can_be_evaluated(inner, kinds, entries)
+    :negated(inner) => well_formed_can_be_evaluated(inner, form, entries)
     :at_least(_, conditions) => {
       prove every each in conditions { can_evaluate(each, entries) } by {
-        well_formed_can_be_evaluated(each, kinds, entries)
+        well_formed_can_be_evaluated(each, form, entries)
       }
     }
   }
 }
 
-proof fn grounds_are_declared(
-  condition: Condition,
-  kinds: Map<Text, Kind>,
-  entries: Entries,
-  name: Text,
-) {
-  claim if is_well_formed(condition, kinds) and is_ground(condition, entries, name) {
-    kinds.has(name)
+proof fn grounds_are_declared(condition: Condition, form: Form, entries: Entries, name: Text) {
+  claim if is_well_formed(condition, form) and is_ground(condition, entries, name) {
+    form.has(name)
   }
 
   match condition {
     :filled(_) | :comparison(_) => {}
-    :negated(inner) => grounds_are_declared(inner, kinds, entries, name)
+    :negated(inner) => grounds_are_declared(inner, form, entries, name)
     :at_least(_, conditions) => {
       prove every each in conditions {
-        if is_well_formed(each, kinds) and is_ground(each, entries, name) { kinds.has(name) }
+        if is_well_formed(each, form) and is_ground(each, entries, name) { form.has(name) }
       } by {
-        grounds_are_declared(each, kinds, entries, name)
+        grounds_are_declared(each, form, entries, name)
       }
     }
   }
 }
 
 // A rule that fails with every field unknown has no grounds, and so it fails in every record.
-proof fn failing_with_nothing_known(rule: Rule, kinds: Map<Text, Kind>, nothing_known: Entries) {
-  require is_well_formed(rule.violation, kinds)
-  require every name, _ in kinds { entry_of(nothing_known, name) is :unknown }
+proof fn failing_with_nothing_known(rule: Rule, form: Form, nothing_known: Entries) {
+  require is_well_formed(rule.violation, form)
+  require every name, _ in form { entry_of(nothing_known, name) is :unknown }
 
   claim always_fails(rule) == (truth_of(rule.violation, nothing_known) is :yes)
 
   if truth_of(rule.violation, nothing_known) is :yes {
     prove every name: Text { not is_ground(rule.violation, nothing_known, name) } by {
-      grounds_are_declared(rule.violation, kinds, nothing_known, name)
+      grounds_are_declared(rule.violation, form, nothing_known, name)
       grounds_match_truth(rule.violation, nothing_known, name)
     }
 

@@ -36,29 +36,29 @@ pub DeclarationError is Shown {
 }
 
 // `nothing_known` has an unknown entry for each field.
-fn Rule.mistake(self, kinds: Map<Text, Kind>, nothing_known: Entries) -> Mistake? {
-  proved require every name, _ in kinds { entry_of(nothing_known, name) is :unknown }
+fn Rule.mistake(self, form: Form, nothing_known: Entries) -> Mistake? {
+  proved require every name, _ in form { entry_of(nothing_known, name) is :unknown }
 
-  claim (result is none) == is_acceptable(self, kinds)
+  claim (result is none) == is_acceptable(self, form)
 
-  if @violation.mistake(kinds) is some(mistake) { return mistake }
-  proof well_formed_can_be_evaluated(@violation, kinds, nothing_known)
-  proof failing_with_nothing_known(self, kinds, nothing_known)
+  if @violation.mistake(form) is some(mistake) { return mistake }
+  proof well_formed_can_be_evaluated(@violation, form, nothing_known)
+  proof failing_with_nothing_known(self, form, nothing_known)
   if @violation.evaluate(nothing_known).truth is :yes { :always_fails } else { none }
 }
 
-fn Condition.mistake(self, kinds: Map<Text, Kind>) -> Mistake? {
+fn Condition.mistake(self, form: Form) -> Mistake? {
   claim never panics except ["deep recursion"]
   claim terminates
-  claim (result is none) == is_well_formed(self, kinds)
+  claim (result is none) == is_well_formed(self, form)
 
   match self {
-    :filled(name) => if kinds.has(name) { none } else { :no_such_field(name) }
-    :comparison(comparison) => comparison.mistake(kinds) else comparison.stand_in_mistake(kinds)
-    :negated(inner) => inner.mistake(kinds)
+    :filled(name) => if form.has(name) { none } else { :no_such_field(name) }
+    :comparison(comparison) => comparison.mistake(form) else comparison.stand_in_mistake(form)
+    :negated(inner) => inner.mistake(form)
     :at_least(_, conditions) => {
       for condition in conditions {
-        if condition.mistake(kinds) is some(mistake) { return mistake }
+        if condition.mistake(form) is some(mistake) { return mistake }
       }
 
       none
@@ -67,20 +67,20 @@ fn Condition.mistake(self, kinds: Map<Text, Kind>) -> Mistake? {
 }
 
 // This ignores stand-ins, so that having one excuses no mistake.
-fn Comparison.mistake(self, kinds: Map<Text, Kind>) -> Mistake? {
-  claim (result is none) == is_comparable(self, kinds)
+fn Comparison.mistake(self, form: Form) -> Mistake? {
+  claim (result is none) == is_comparable(self, form)
 
   // For each scale, how many more of its values are added than subtracted.
   var balances = Map<Scale, Int>()
   for at, summand in @summands {
-    invariant every earlier in @summands[..at] { scale_of(earlier.operand, kinds) is not none }
+    invariant every earlier in @summands[..at] { scale_of(earlier.operand, form) is not none }
     invariant every each: Scale {
-      balances.has(each) == has_scale(@summands[..at], kinds, each)
-        and (balances.get(each) else 0) == balance_of(@summands[..at], kinds, each)
+      balances.has(each) == has_scale(@summands[..at], form, each)
+        and (balances.get(each) else 0) == balance_of(@summands[..at], form, each)
     }
 
     scale = match summand.operand {
-      :field(name, _) => (kinds.get(name) else return :no_such_field(name)).scale()
+      :field(name, _) => (form.get(name) else return :no_such_field(name)).kind.scale()
       :constant(_, scale) => scale
     }
 
@@ -105,7 +105,7 @@ fn Comparison.mistake(self, kinds: Map<Text, Kind>) -> Mistake? {
   match (left.operand, right.operand) {
     (:field(name, _), :constant(:text(value), _))
         | (:constant(:text(value), _), :field(name, _)) => {
-      if kinds[name].read(value) == :known(:text(value)) {
+      if form[name].kind.read(value) == :known(:text(value)) {
         none
       } else {
         :impossible_value(name, value)
@@ -115,11 +115,11 @@ fn Comparison.mistake(self, kinds: Map<Text, Kind>) -> Mistake? {
   }
 }
 
-fn Comparison.stand_in_mistake(self, kinds: Map<Text, Kind>) -> Mistake? {
-  claim (result is none) == has_fit_stand_ins(self, kinds)
+fn Comparison.stand_in_mistake(self, form: Form) -> Mistake? {
+  claim (result is none) == has_fit_stand_ins(self, form)
 
   for summand in @summands {
-    if summand.operand is :field(name, stand_in) and not stand_in.fits(name, kinds) {
+    if summand.operand is :field(name, stand_in) and not stand_in.fits(name, form) {
       return :unfit_stand_in(name)
     }
   }
@@ -128,17 +128,17 @@ fn Comparison.stand_in_mistake(self, kinds: Map<Text, Kind>) -> Mistake? {
 }
 
 // A constant can stand in for a field just when the two could be compared for equality.
-fn StandIn.fits(self, name: Str, kinds: Map<Text, Kind>) -> Bool {
+fn StandIn.fits(self, name: Str, form: Form) -> Bool {
   proved require fits_its_scale(:field(name, self))
 
-  claim result == is_fit_stand_in(self, name, kinds)
+  claim result == is_fit_stand_in(self, name, form)
 
   match self {
     :absent => true
     :not_constant => false
     :constant(value, scale) => {
       difference = field(name).minus(Term.single(:constant(value, scale)))
-      Comparison { summands: difference.summands, relation: :equal }.mistake(kinds) is none
+      Comparison { summands: difference.summands, relation: :equal }.mistake(form) is none
     }
   }
 }

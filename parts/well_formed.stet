@@ -3,80 +3,80 @@
 part of fieldrules
 
 // Whether the map has the kind of each declared field, and nothing else.
-spec fn are_kinds_of(kinds: Map<Text, Kind>, fields: [(Text, Kind)]) -> Bool {
-  (every (name, kind) in fields { kinds.get(name) == kind }) and every name, _ in kinds {
+spec fn is_form_of(form: Form, fields: [(Text, Kind)]) -> Bool {
+  (every (name, kind) in fields { form.get(name)?.kind == kind }) and every name, _ in form {
     any (declared, _) in fields { declared == name }
   }
 }
 
-spec fn is_acceptable(rule: Rule, kinds: Map<Text, Kind>) -> Bool {
-  is_well_formed(rule.violation, kinds) and not always_fails(rule)
+spec fn is_acceptable(rule: Rule, form: Form) -> Bool {
+  is_well_formed(rule.violation, form) and not always_fails(rule)
 }
 
-spec fn is_well_formed(condition: Condition, kinds: Map<Text, Kind>) -> Bool {
+spec fn is_well_formed(condition: Condition, form: Form) -> Bool {
   match condition {
-    :filled(name) => kinds.has(name)
+    :filled(name) => form.has(name)
     :comparison(comparison) =>
-      is_comparable(comparison, kinds) and has_fit_stand_ins(comparison, kinds)
-    :negated(inner) => is_well_formed(inner, kinds)
-    :at_least(_, conditions) => every each in conditions { is_well_formed(each, kinds) }
+      is_comparable(comparison, form) and has_fit_stand_ins(comparison, form)
+    :negated(inner) => is_well_formed(inner, form)
+    :at_least(_, conditions) => every each in conditions { is_well_formed(each, form) }
   }
 }
 
-spec fn is_comparable(comparison: Comparison, kinds: Map<Text, Kind>) -> Bool {
+spec fn is_comparable(comparison: Comparison, form: Form) -> Bool {
   summands = comparison.summands
-  if any summand in summands { scale_of(summand.operand, kinds) is none } { return false }
-  if has_scale(summands, kinds, :text) { return is_test_of_text(comparison, kinds) }
+  if any summand in summands { scale_of(summand.operand, form) is none } { return false }
+  if has_scale(summands, form, :text) { return is_test_of_text(comparison, form) }
 
-  counts_days = has_scale(summands, kinds, :date)
-  counts_seconds = has_scale(summands, kinds, :time_of_day) or has_scale(summands, kinds, :moment)
+  counts_days = has_scale(summands, form, :date)
+  counts_seconds = has_scale(summands, form, :time_of_day) or has_scale(summands, form, :moment)
   not (counts_days and counts_seconds)
-    and balance_of(summands, kinds, :date) == 0
-    and balance_of(summands, kinds, :time_of_day) == 0
-    and balance_of(summands, kinds, :moment) == 0
+    and balance_of(summands, form, :date) == 0
+    and balance_of(summands, form, :time_of_day) == 0
+    and balance_of(summands, form, :moment) == 0
 }
 
 // Whether it tests one text for being, or not being, another that it could be.
-spec fn is_test_of_text(comparison: Comparison, kinds: Map<Text, Kind>) -> Bool {
+spec fn is_test_of_text(comparison: Comparison, form: Form) -> Bool {
   comparison.relation is :equal | :not_equal
     and comparison.summands is [left, right]
     and left.is_subtracted != right.is_subtracted
-    and scale_of(left.operand, kinds) is some(:text)
-    and scale_of(right.operand, kinds) is some(:text)
-    and can_hold(left.operand, right.operand, kinds)
-    and can_hold(right.operand, left.operand, kinds)
+    and scale_of(left.operand, form) is some(:text)
+    and scale_of(right.operand, form) is some(:text)
+    and can_hold(left.operand, right.operand, form)
+    and can_hold(right.operand, left.operand, form)
 }
 
 // If the first is a field and the second is a text, whether entering that text gives that value.
-spec fn can_hold(first: Operand, second: Operand, kinds: Map<Text, Kind>) -> Bool {
+spec fn can_hold(first: Operand, second: Operand, form: Form) -> Bool {
   if first is :field(name, _)
       and second is :constant(:text(value), _)
-      and kinds.get(name) is some(kind) {
-    return kind.read(value) == :known(:text(value))
+      and form.get(name) is some(declared) {
+    return declared.kind.read(value) == :known(:text(value))
   }
 
   true
 }
 
-spec fn has_fit_stand_ins(comparison: Comparison, kinds: Map<Text, Kind>) -> Bool {
+spec fn has_fit_stand_ins(comparison: Comparison, form: Form) -> Bool {
   every summand in comparison.summands {
-    if summand.operand is :field(name, stand_in) { is_fit_stand_in(stand_in, name, kinds) }
+    if summand.operand is :field(name, stand_in) { is_fit_stand_in(stand_in, name, form) }
   }
 }
 
 // A stand-in has to measure what its field does, and if it's text, the field must be able to hold
 // it.
-spec fn is_fit_stand_in(stand_in: StandIn, name: Text, kinds: Map<Text, Kind>) -> Bool {
+spec fn is_fit_stand_in(stand_in: StandIn, name: Text, form: Form) -> Bool {
   :constant(value, scale) = stand_in else return stand_in is :absent
-  scale_of(:field(name, :absent), kinds) == scale
-    and can_hold(:field(name, :absent), :constant(value, scale), kinds)
+  scale_of(:field(name, :absent), form) == scale
+    and can_hold(:field(name, :absent), :constant(value, scale), form)
 }
 
 // This is none for a field that isn't declared.
-spec fn scale_of(operand: Operand, kinds: Map<Text, Kind>) -> Scale? {
+spec fn scale_of(operand: Operand, form: Form) -> Scale? {
   match operand {
     :constant(_, scale) => scale
-    :field(name, _) => match try kinds.get(name) {
+    :field(name, _) => match (try form.get(name)).kind {
       :text | :choice(_) => :text
       :integer | :decimal(_) => :number
       :date => :date
@@ -86,17 +86,17 @@ spec fn scale_of(operand: Operand, kinds: Map<Text, Kind>) -> Scale? {
   }
 }
 
-spec fn has_scale(summands: [Summand], kinds: Map<Text, Kind>, scale: Scale) -> Bool {
-  any summand in summands { scale_of(summand.operand, kinds) == scale }
+spec fn has_scale(summands: [Summand], form: Form, scale: Scale) -> Bool {
+  any summand in summands { scale_of(summand.operand, form) == scale }
 }
 
 // How many more values of this scale are added than subtracted.
-spec fn balance_of(summands: [Summand], kinds: Map<Text, Kind>, scale: Scale) -> Int {
-  summands.sum(summand => weight_of(summand, kinds, scale))
+spec fn balance_of(summands: [Summand], form: Form, scale: Scale) -> Int {
+  summands.sum(summand => weight_of(summand, form, scale))
 }
 
-spec fn weight_of(summand: Summand, kinds: Map<Text, Kind>, scale: Scale) -> Int {
-  if scale_of(summand.operand, kinds) != scale { 0 } else if summand.is_subtracted { -1 } else { 1 }
+spec fn weight_of(summand: Summand, form: Form, scale: Scale) -> Int {
+  if scale_of(summand.operand, form) != scale { 0 } else if summand.is_subtracted { -1 } else { 1 }
 }
 
 spec fn fits_its_scale(operand: Operand) -> Bool {
@@ -108,10 +108,10 @@ spec fn fits_its_scale(operand: Operand) -> Bool {
 }
 
 // Whether each field that's known holds text or a number, as its kind says.
-spec fn fit_their_kinds(entries: Entries, kinds: Map<Text, Kind>) -> Bool {
-  every name, kind in kinds {
+spec fn fit_their_kinds(entries: Entries, form: Form) -> Bool {
+  every name, declared in form {
     if entry_of(entries, name) is :known(value) {
-      (value is :text(_)) == (kind is :text | :choice(_))
+      (value is :text(_)) == (declared.kind is :text | :choice(_))
     }
   }
 }
