@@ -3,7 +3,8 @@
 
 pub module
 
-part parts/entries, parts/reasons, parts/comparisons, parts/conditions, parts/rules, parts/mistakes
+part parts/entries, parts/limits, parts/reasons
+part parts/comparisons, parts/conditions, parts/rules, parts/mistakes
 part parts/meaning, parts/intent, parts/well_formed, parts/lemmas, parts/laws
 
 // A record's fields and the rules between them. Build it once, and check many records with it.
@@ -13,7 +14,7 @@ pub type RuleSet { form: Form, rules: Map<Text, Rule> }
 // The declared fields, by their names.
 type Form = Map<Text, Field>
 
-type Field { kind: Kind }
+type Field { kind: Kind, limits: Limits = Limits {} }
 
 pub data Report {
   // The fields that were treated as unknown. Each needs one complaint of its own.
@@ -27,17 +28,21 @@ pub data Report {
 // What the rules see of a record, and why each unknown entry is unknown.
 type Reading { entries: Entries, reasons: Map<Text, Reason> }
 
-// Takes the name and kind of each field, and the name of each rule with the rule itself.
-pub fn RuleSet.new(fields: [(Text, Kind)], rules: [(Text, Rule)]) -> RuleSet
-    fails DeclarationError {
+// Takes the name and kind of each field, and the name of each rule with the rule itself. `limits`
+// has the name of each field that has limits, with its limits.
+pub fn RuleSet.new(
+  fields: [(Text, Kind)],
+  rules: [(Text, Rule)],
+  limits: [(Text, Limits)] = [],
+) -> RuleSet fails DeclarationError {
   claim never panics except ["deep recursion"]
   claim terminates
   claim succeeds
-    == (form_of(fields) returns declared
+    == (form_of(fields, limits) returns declared
       and rules.all_distinct(named => named.0)
       and every (_, rule) in rules { is_acceptable(rule, declared) })
 
-  claim if succeeds { identical(result.form, form_of(fields)) }
+  claim if succeeds { identical(result.form, form_of(fields, limits)) }
   claim if succeeds { is_form_of(result.form, fields) }
   claim if succeeds {
     every (name, rule) in rules { identical(result.rules.get(name), some(rule)) }
@@ -49,7 +54,7 @@ pub fn RuleSet.new(fields: [(Text, Kind)], rules: [(Text, Rule)]) -> RuleSet
     }
   }
 
-  form = form_of(fields)
+  form = form_of(fields, limits)
   nothing_known: Entries = Map.of(form.keys(), name => (name, :unknown))
   var named_rules = Map<Text, Rule>()
   for at, (name, rule) in rules {
@@ -109,7 +114,20 @@ pub fn Report.is_valid(self) -> Bool {
   @invalid.is_empty() and @verdicts.all((_, verdict) => verdict is :passed)
 }
 
-fn form_of(fields: [(Text, Kind)]) -> Form {
+fn form_of(fields: [(Text, Kind)], limits: [(Text, Limits)]) -> Form {
+  var form = form_without_limits(fields), limited = Set<Text>()
+  for (name, given) in limits {
+    edit declared = form.get(name) else fail DeclarationError { name, mistake: :undeclared_field }
+    if limited.has(name) { fail DeclarationError { name, mistake: :duplicate_limits } }
+    if given.mistake(declared.kind) is some(mistake) { fail DeclarationError { name, mistake } }
+    declared.limits = given
+    limited.add(name)
+  }
+
+  form
+}
+
+fn form_without_limits(fields: [(Text, Kind)]) -> Form {
   claim succeeds == fields.all_distinct(named => named.0)
   claim if succeeds { is_form_of(result, fields) }
 
@@ -143,13 +161,7 @@ fn read_record(form: Form, record: Map<Text, Text>, rejected: [Text]) -> Reading
   var entries = Entries(), reasons = Map<Text, Reason>()
   for name, declared in form {
     entry = declared.kind.read(record.get(name) else "")
-    reason: Reason? = if rejected_names.has(name) {
-      :rejected
-    } else if entry is :unknown {
-      :wrong_kind(declared.kind)
-    } else {
-      none
-    }
+    reason: Reason? = if rejected_names.has(name) { :rejected } else { declared.fault(entry) }
 
     entries[name] = if reason is none { entry } else { :unknown }
     if take reason is some(found) { reasons[name] = found }

@@ -18,6 +18,12 @@ pub type Mistake =
   | always_fails
   // The field's stand-in is a field or a sum, or a constant that the field can't be compared with.
   | unfit_stand_in(field: Text)
+  // The rest are mistakes in limits, so the error has the field's name.
+  | undeclared_field
+  | duplicate_limits
+  // The limit doesn't suit the field's kind. No limit suits a choice.
+  | unfit_limit
+  | least_above_most
 
 pub DeclarationError is Shown {
   fn text(self) -> Text {
@@ -31,6 +37,10 @@ pub DeclarationError is Shown {
       :always_fails => "rule '{@name}' fails whatever the record holds"
       :unfit_stand_in(name) =>
         "rule '{@name}' gives '{name}' a stand-in that isn't a constant it can be compared with"
+      :undeclared_field => "the field '{@name}' has limits, but isn't declared"
+      :duplicate_limits => "the field '{@name}' is given limits twice"
+      :unfit_limit => "the field '{@name}' has a limit that doesn't suit its kind"
+      :least_above_most => "the field '{@name}' has a least that's above its most"
     }
   }
 }
@@ -140,6 +150,27 @@ fn StandIn.fits(self, name: Str, form: Form) -> Bool {
       difference = field(name).minus(Term.single(:constant(value, scale)))
       Comparison { summands: difference.summands, relation: :equal }.mistake(form) is none
     }
+  }
+}
+
+fn Limits.mistake(self, kind: Kind) -> Mistake? {
+  if [@least, @most].any(given => given is some(limit) and not limit.suits(kind)) {
+    return :unfit_limit
+  }
+
+  if @least is some(least) and @most is some(most) and least.measure() > most.measure() {
+    return :least_above_most
+  }
+
+  none
+}
+
+fn Limit.suits(self, kind: Kind) -> Bool {
+  match self {
+    :number(_) | :decimal(_, _) => kind is :integer | :decimal(_)
+    :date(_) => kind is :date
+    :time_of_day(_) => kind is :time_of_day
+    :moment(_) => kind is :moment
   }
 }
 

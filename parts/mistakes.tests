@@ -106,4 +106,8 @@ test message_for {
   :impossible_value("size", "lrage") => "rule 'x' tests 'size' for 'lrage', which it can't hold"
   :always_fails                      => "rule 'x' fails whatever the record holds"
   :unfit_stand_in("end")             => "rule 'x' gives 'end' a stand-in that isn't a constant it can be compared with"
+  :undeclared_field                  => "the field 'x' has limits, but isn't declared"
+  :duplicate_limits                  => "the field 'x' is given limits twice"
+  :unfit_limit                       => "the field 'x' has a limit that doesn't suit its kind"
+  :least_above_most                  => "the field 'x' has a least that's above its most"
 }

@@ -2,6 +2,7 @@
 
 part of fieldrules
 
+import decimal
 import unicode
 
 // An invalid field gets the first of these that applies. None holds the entry, which may be a
@@ -11,12 +12,27 @@ pub type Reason =
   | rejected
   // It doesn't fit this kind, which is its field's.
   | wrong_kind(Kind)
+  // It's below its least, which is this.
+  | below(Limit)
+  // It's above its most, which is this.
+  | above(Limit)
+
+// Takes the entry as the field's kind reads it, and returns none if it's blank or valid.
+fn Field.fault(self, entry: Entry) -> Reason? {
+  match entry {
+    :blank => none
+    :unknown => :wrong_kind(@kind)
+    :known(value) => @limits.breach(value)
+  }
+}
 
 // Returns a complaint in plain English. The name is the field's, or its label on the form.
 pub fn Reason.sentence(self, name: Str) -> Text {
   match self {
     :rejected => "{name} wasn't accepted."
     :wrong_kind(kind) => "{name} must be {kind.wanted()}."
+    :below(limit) => "{name} must be {limit.wanted("at least", "no earlier than")}."
+    :above(limit) => "{name} must be {limit.wanted("at most", "no later than")}."
   }
 }
 
@@ -36,5 +52,16 @@ fn Kind.wanted(self) -> Text {
     :date => "a real date, written as YYYY-MM-DD"
     :time_of_day => "a time on the 24-hour clock, written as HH:MM or HH:MM:SS"
     :moment => "a date and time with its offset from UTC, written as YYYY-MM-DDTHH:MM:SS+HH:MM"
+  }
+}
+
+// Puts the limit after the words that suit it.
+fn Limit.wanted(self, for_size: Str, for_time: Str) -> Text {
+  match self {
+    :number(whole) => "{for_size} {whole}"
+    :decimal(units, places) => "{for_size} {decimal.text(units, places)}"
+    :date(day) => "{for_time} {day}"
+    :time_of_day(at) => "{for_time} {at}"
+    :moment(at) => "{for_time} {"{at}".without_trailing_zeros()}"
   }
 }

@@ -1,0 +1,151 @@
+// Worked examples of a field's limits.
+
+import fieldrules {
+  DeclarationError, Kind, Limit, Limits, Mistake, Reason, Rule, RuleSet, field, field_or, number,
+}
+import time
+
+type Usd = Decimal(2)
+type Tenths = Decimal(1)
+
+fn day(written: Str) -> time.Date { time.Date.parse(written) else panic("not a date") }
+
+fn clock(written: Str) -> Limit {
+  :time_of_day(time.TimeOfDay.parse(written) else panic("not a time of day"))
+}
+
+fn instant(written: Str) -> Limit { :moment(time.parse(written) else panic("not a moment")) }
+
+fn reason_for(kind: Kind, limits: Limits, input: Text) -> Reason? {
+  rules = RuleSet.new([("it", kind)], [], limits: [("it", limits)])
+  rules.check(Map.of_pairs([("it", input)])).reasons.get("it")
+}
+
+fn mistake_in(kind: Kind, limits: Limits) -> Mistake? {
+  _ = RuleSet.new([("other", :text), ("it", kind)], [], limits: [("it", limits)]) catch e {
+    expect e.name == "it"
+    return e.mistake
+  }
+
+  none
+}
+
+fn order_form() -> RuleSet {
+  net = field("price").minus(field_or("discount", number(0)))
+  RuleSet.new(
+    [("price", :decimal(2)), ("discount", :decimal(2)), ("total", :decimal(2))],
+    [("sum", Rule.compare(net, :equal, field("total")))],
+    limits: [("discount", Limits { least: Limit.amount(Usd.units(1)), most: :number(50) })],
+  )
+}
+
+test "a blank field breaks no limit, and its stand-in may lie outside them" {
+  expect order_form().check(Map.of_pairs([("price", "100.00"), ("total", "100.00")])).is_valid()
+}
+
+test "an entry outside its limits is unknown, and its stand-in isn't used" {
+  (discount, reason) =
+    each(("50.01", Reason.above(:number(50))), ("0.00", Reason.below(:decimal(1, 2))))
+  report = order_form()
+    .check(Map.of_pairs([("price", "100.00"), ("discount", discount), ("total", "100.00")]))
+  expect report.invalid == ["discount"] and report.reasons["discount"] == reason
+  expect report.verdicts["sum"] == :undecided(["discount"])
+}
+
+test "a limit includes its own value" {
+  (discount, total) = each(("50.00", "50.00"), ("0.01", "99.99"))
+  expect order_form()
+    .check(Map.of_pairs([("price", "100.00"), ("discount", discount), ("total", total)]))
+    .is_valid()
+  expect reason_for(:integer, Limits { least: :number(5), most: :number(5) }, "5") is none
+}
+
+test "a constant in a rule may lie outside the limits" {
+  rules = RuleSet.new(
+    [("age", :integer)],
+    [("rule", Rule.compare(field("age"), :equal, number(200)))],
+    limits: [("age", Limits { most: :number(130) })],
+  )
+
+  expect rules.check(Map.of_pairs([("age", "30")])).verdicts["rule"] == :failed(["age"])
+}
+
+test "a time of day is limited to the millisecond" {
+  hours = Limits { least: clock("08:00"), most: clock("18:00") }
+  expect reason_for(:time_of_day, hours, each("08:00", "18:00", "18:00:00.0009")) is none
+  expect reason_for(:time_of_day, hours, "18:00:00.001") == :above(clock("18:00"))
+  expect reason_for(:time_of_day, hours, "07:59:59.999") == :below(clock("08:00"))
+}
+
+test "a moment is limited whatever its offset" {
+  most = instant("2027-01-06T09:00:00Z")
+  expect reason_for(:moment, Limits { most }, "2027-01-06T10:00:00+01:00") is none
+  late = each("2027-01-06T10:00:01+01:00", "2027-01-06T09:00:00.000001Z")
+  expect reason_for(:moment, Limits { most }, late) == :above(most)
+}
+
+test "a limit isn't rounded to its field's places" {
+  least = Limit.amount(Tenths.units(15))
+  expect reason_for(:integer, Limits { least }, "2") is none
+  expect reason_for(:integer, Limits { least }, "1") == :below(least)
+  expect reason_for(:integer, Limits { least: :decimal(12, 1), most: :decimal(18, 1) }, "2")
+    == :above(:decimal(18, 1))
+}
+
+test "a number that overflows doesn't fit its kind, whatever its limits" {
+  expect reason_for(:integer, Limits { most: :number(5) }, "9223372036854775808")
+    == :wrong_kind(:integer)
+}
+
+test "a limit has to suit its field's kind, and none suits a choice" {
+  (limit, suited): (Limit, List<Kind>) = each(
+    (:number(30), [:integer, :decimal(2)]),
+    (:decimal(15, 1), [:integer, :decimal(2)]),
+    (:date(day("2027-01-06")), [:date]),
+    (clock("08:00"), [:time_of_day]),
+    (instant("2027-01-06T09:00:00Z"), [:moment]),
+  )
+
+  kind: Kind = each(:text, :choice(["30"]), :integer, :decimal(2), :date, :time_of_day, :moment)
+  limits =
+    each(Limits { least: limit }, Limits { most: limit }, Limits { least: limit, most: limit })
+  expect mistake_in(kind, limits) == if suited.has(kind) { none } else { :unfit_limit }
+}
+
+test "a least can't be above the most" {
+  expect mistake_in(:integer, Limits {
+    least: :number(5),
+    most: each(:number(4), :decimal(499, 2)),
+  }) == :least_above_most
+
+  expect mistake_in(:integer, Limits {
+    least: :number(5),
+    most: each(:number(5), :decimal(500, 2)),
+  }) is none
+
+  expect mistake_in(:time_of_day, Limits { least: clock("22:00"), most: clock("06:00") })
+    == :least_above_most
+}
+
+test "limits are given once, to a field that's declared" {
+  fields: [(Text, Kind)] = [("age", :integer)]
+  least = Limits { least: :number(0) }
+  expect RuleSet.new(fields, [("rule", Rule.required("name"))], limits: [
+    ("aeg", least),
+  ]) fails DeclarationError { name: "aeg", mistake: :undeclared_field }
+  expect RuleSet.new(fields, [], limits: [
+    ("age", least),
+    ("age", Limits { most: :number(130) }),
+  ]) fails DeclarationError { name: "age", mistake: :duplicate_limits }
+}
+
+fn sentence_for(reason: Reason) -> Text { reason.sentence("it") }
+
+test sentence_for {
+  :below(:decimal(1, 2))                         => "it must be at least 0.01."
+  :above(:number(50))                            => "it must be at most 50."
+  :below(:date(day("2027-06-01")))               => "it must be no earlier than 2027-06-01."
+  :above(clock("18:00"))                         => "it must be no later than 18:00:00."
+  :above(instant("2027-01-06T10:00:00+01:00"))   => "it must be no later than 2027-01-06T09:00:00Z."
+  :below(instant("2027-01-06T09:00:00.000001Z")) => "it must be no earlier than 2027-01-06T09:00:00.000001Z."
+}
