@@ -15,6 +15,8 @@ pub type Limit =
   | date(time.Date)
   | time_of_day(time.TimeOfDay)
   | moment(Moment)
+  // For free text, this many Unicode code points, counting the spaces around the entry.
+  | length(Int)
 
 pub fn Limit.amount<D: Decimal>(value: D) -> Limit { :decimal(value.units, D.places) }
 
@@ -28,7 +30,7 @@ fn Limits.breach(self, value: Value) -> Reason? {
 // Limits and values are measured in parts of `one`, so that any two compare exactly.
 fn Limit.measure(self) -> i128 {
   match self {
-    :number(whole) => Number { whole }.measure()
+    :number(whole) | :length(whole) => Number { whole }.measure()
     :decimal(units, places) => Number.from_units(units, places).measure()
     :date(day) => Number.from_date(day).measure()
     :time_of_day(at) => Number.from_time_of_day(at).measure()
@@ -37,8 +39,10 @@ fn Limit.measure(self) -> i128 {
 }
 
 fn Value.measure(self) -> i128 {
-  :number(value) = self else panic("RuleSet.new refuses a limit on text")
-  value.measure()
+  match self {
+    :text(entered) => Number { whole: entered.char_count() }.measure()
+    :number(value) => value.measure()
+  }
 }
 
 fn Number.measure(self) -> i128 { i128(@whole) * one + @fraction }

@@ -23,6 +23,8 @@ pub type Mistake =
   | duplicate_limits
   // The limit doesn't suit the field's kind. No limit suits a choice.
   | unfit_limit
+  // A length is negative, or the most is 0.
+  | impossible_length
   | least_above_most
 
 pub DeclarationError is Shown {
@@ -40,6 +42,7 @@ pub DeclarationError is Shown {
       :undeclared_field => "the field '{@name}' has limits, but isn't declared"
       :duplicate_limits => "the field '{@name}' is given limits twice"
       :unfit_limit => "the field '{@name}' has a limit that doesn't suit its kind"
+      :impossible_length => "the field '{@name}' has a negative length, or a most length of 0"
       :least_above_most => "the field '{@name}' has a least that's above its most"
     }
   }
@@ -115,14 +118,16 @@ fn Comparison.mistake(self, form: Form) -> Mistake? {
   match (left.operand, right.operand) {
     (:field(name, _), :constant(:text(value), _))
         | (:constant(:text(value), _), :field(name, _)) => {
-      if form[name].kind.read(value) == :known(:text(value)) {
-        none
-      } else {
-        :impossible_value(name, value)
-      }
+      if form[name].can_hold(value) { none } else { :impossible_value(name, value) }
     }
     else => none
   }
+}
+
+// Whether entering the text is valid, and gives that same text.
+fn Field.can_hold(self, value: Text) -> Bool {
+  entry = @kind.read(value)
+  entry == :known(:text(value)) and @fault(entry) is none
 }
 
 fn Comparison.stand_in_mistake(self, form: Form) -> Mistake? {
@@ -158,6 +163,8 @@ fn Limits.mistake(self, kind: Kind) -> Mistake? {
     return :unfit_limit
   }
 
+  if @least is some(:length(count)) and count < 0 { return :impossible_length }
+  if @most is some(:length(count)) and count <= 0 { return :impossible_length }
   if @least is some(least) and @most is some(most) and least.measure() > most.measure() {
     return :least_above_most
   }
@@ -171,6 +178,7 @@ fn Limit.suits(self, kind: Kind) -> Bool {
     :date(_) => kind is :date
     :time_of_day(_) => kind is :time_of_day
     :moment(_) => kind is :moment
+    :length(_) => kind is :text
   }
 }
 

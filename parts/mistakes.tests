@@ -109,5 +109,6 @@ test message_for {
   :undeclared_field                  => "the field 'x' has limits, but isn't declared"
   :duplicate_limits                  => "the field 'x' is given limits twice"
   :unfit_limit                       => "the field 'x' has a limit that doesn't suit its kind"
+  :impossible_length                 => "the field 'x' has a negative length, or a most length of 0"
   :least_above_most                  => "the field 'x' has a least that's above its most"
 }

@@ -59,6 +59,7 @@ fn Kind.wanted(self) -> Text {
 fn Limit.wanted(self, for_size: Str, for_time: Str) -> Text {
   match self {
     :number(whole) => "{for_size} {whole}"
+    :length(count) => "{for_size} {count.with_noun("character")} long"
     :decimal(units, places) => "{for_size} {decimal.text(units, places)}"
     :date(day) => "{for_time} {day}"
     :time_of_day(at) => "{for_time} {at}"

@@ -1,7 +1,8 @@
 // Worked examples of a field's limits.
 
 import fieldrules {
-  DeclarationError, Kind, Limit, Limits, Mistake, Reason, Rule, RuleSet, field, field_or, number,
+  DeclarationError, Kind, Limit, Limits, Mistake, Reason, Rule, RuleSet, equals, field, field_or,
+  number, text,
 }
 import time
 
@@ -104,6 +105,7 @@ test "a limit has to suit its field's kind, and none suits a choice" {
     (:date(day("2027-01-06")), [:date]),
     (clock("08:00"), [:time_of_day]),
     (instant("2027-01-06T09:00:00Z"), [:moment]),
+    (:length(2), [:text]),
   )
 
   kind: Kind = each(:text, :choice(["30"]), :integer, :decimal(2), :date, :time_of_day, :moment)
@@ -139,10 +141,79 @@ test "limits are given once, to a field that's declared" {
   ]) fails DeclarationError { name: "age", mistake: :duplicate_limits }
 }
 
+fn sign_in() -> RuleSet {
+  RuleSet.new(
+    [("password", :text), ("token", :text)],
+    [("one", Rule.exactly_one(["password", "token"]))],
+    limits: [("password", Limits { least: :length(8), most: :length(64) })],
+  )
+}
+
+test "a length is in code points, and a short password isn't repeated" {
+  report = sign_in().check(Map.of_pairs([("password", "naïveté"), ("token", each("", "abc"))]))
+  expect report.invalid == ["password"] and report.reasons["password"] == :below(:length(8))
+  expect report.reasons["password"].sentence("password")
+    == "password must be at least 8 characters long."
+  expect report.verdicts["one"] == :undecided(["password"])
+
+  expect sign_in().check(Map.of_pairs([("password", "😀".repeat(64))])).is_valid()
+
+  // That's 33 letters, but each has a combining accent.
+  expect sign_in().check(Map.of_pairs([("password", "e\u{301}".repeat(33))])).reasons["password"]
+    == :above(:length(64))
+}
+
+test "a length counts the spaces around an entry" {
+  expect sign_in().check(Map.of_pairs([("password", each("naïveté ", " naïveté"))])).is_valid()
+}
+
+test "text of only spaces is blank, whatever its length" {
+  report = sign_in().check(Map.of_pairs([("password", " ".repeat(each(3, 65)))]))
+  expect report.invalid == [] and report.verdicts["one"] == :failed(["password", "token"])
+}
+
+test "a length can't be negative, and a most can't be 0" {
+  limits = each(
+    Limits { least: :length(-1) },
+    Limits { most: :length(-1) },
+    Limits { least: :length(0), most: :length(0) },
+  )
+
+  expect mistake_in(:text, limits) == :impossible_length
+  expect mistake_in(:text, Limits { least: :length(0), most: :length(1) }) is none
+  expect mistake_in(:text, Limits { least: :length(3), most: :length(2) }) == :least_above_most
+}
+
+fn mistake_about_country(rule: Rule) -> Mistake? {
+  _ = RuleSet.new([("country", :text), ("other", :text)], [("rule", rule)], limits: [
+    ("country", Limits { least: :length(2), most: :length(2) }),
+  ]) catch e {
+    return e.mistake
+  }
+
+  none
+}
+
+test "text of a length that a field can't have isn't tested for, and can't stand in" {
+  (value, fits): (Text, Bool) =
+    each(("USA", false), ("U", false), ("US", true), ("ÅÄ", true), ("U ", true))
+  tested = each(
+    Rule.excluding(equals("country", value)),
+    Rule.compare(text(value), :not_equal, field("country")),
+  )
+  expect mistake_about_country(tested)
+    == if fits { none } else { :impossible_value("country", value) }
+
+  stand_in = Rule.compare(field_or("country", text(value)), :equal, field("other"))
+  expect mistake_about_country(stand_in) == if fits { none } else { :unfit_stand_in("country") }
+  expect mistake_about_country(Rule.excluding(equals("other", value))) is none
+}
+
 fn sentence_for(reason: Reason) -> Text { reason.sentence("it") }
 
 test sentence_for {
   :below(:decimal(1, 2))                         => "it must be at least 0.01."
+  :above(:length(1))                             => "it must be at most 1 character long."
   :above(:number(50))                            => "it must be at most 50."
   :below(:date(day("2027-06-01")))               => "it must be no earlier than 2027-06-01."
   :above(clock("18:00"))                         => "it must be no later than 18:00:00."
