@@ -7,6 +7,8 @@ part parts/entries, parts/limits, parts/reasons
 part parts/comparisons, parts/conditions, parts/rules, parts/mistakes
 part parts/meaning, parts/intent, parts/well_formed, parts/lemmas, parts/laws
 
+import time
+
 // A record's fields and the rules between them. Build it once, and check many records with it.
 pub type RuleSet { form: Form, rules: Map<Text, Rule> }
   claim every _, rule in @rules { is_acceptable(rule, @form) }
@@ -75,9 +77,15 @@ pub fn RuleSet.new(
 
 // Gives every rule a verdict. The record has the text that was entered in each field, and a field
 // that it leaves out is blank. `rejected` names the fields that the caller's own checks have found
-// invalid, such as a malformed email address, so that those are unknown too.
-pub fn RuleSet.check(self, record: Map<Text, Text>, rejected: [Text] = []) -> Report {
-  spec read = read_record(@form, record, rejected).entries
+// invalid, such as a malformed email address, so that those are unknown too. `today` is only needed
+// by limits that count from it.
+pub fn RuleSet.check(
+  self,
+  record: Map<Text, Text>,
+  rejected: [Text] = [],
+  today: time.Date? = none,
+) -> Report {
+  spec read = read_record(@form, record, rejected, today).entries
 
   claim never panics except ["deep recursion"]
   claim terminates
@@ -92,12 +100,12 @@ pub fn RuleSet.check(self, record: Map<Text, Text>, rejected: [Text] = []) -> Re
   }
 
   // The laws compare two calls, so they need to know exactly what each verdict is computed from.
-  claim read_record(@form, record, rejected) returns _
+  claim read_record(@form, record, rejected, today) returns _
   claim every name, rule in @rules {
     rule.verdict(read) returns _ and result.verdicts.get(name) == rule.verdict(read)
   }
 
-  Reading { entries, reasons } = take read_record(@form, record, rejected)
+  Reading { entries, reasons } = take read_record(@form, record, rejected, today)
   var verdicts = Map<Text, Verdict>()
   for name, rule in @rules {
     proof well_formed_can_be_evaluated(rule.violation, @form, entries)
@@ -144,7 +152,12 @@ fn form_without_limits(fields: [(Text, Kind)]) -> Form {
   form
 }
 
-fn read_record(form: Form, record: Map<Text, Text>, rejected: [Text]) -> Reading {
+fn read_record(
+  form: Form,
+  record: Map<Text, Text>,
+  rejected: [Text],
+  today: time.Date?,
+) -> Reading {
   claim fit_their_kinds(result.entries, form)
   claim every name: Text {
     entry_of(result.entries, name)
@@ -161,7 +174,11 @@ fn read_record(form: Form, record: Map<Text, Text>, rejected: [Text]) -> Reading
   var entries = Entries(), reasons = Map<Text, Reason>()
   for name, declared in form {
     entry = declared.kind.read(record.get(name) else "")
-    reason: Reason? = if rejected_names.has(name) { :rejected } else { declared.fault(entry) }
+    reason: Reason? = if rejected_names.has(name) {
+      :rejected
+    } else {
+      declared.fault(entry, today)
+    }
 
     entries[name] = if reason is none { entry } else { :unknown }
     if take reason is some(found) { reasons[name] = found }

@@ -1,4 +1,5 @@
-// The package's promises, stated on what `check` returns for any rule set and any record.
+// The package's promises, stated on what `check` returns for any rule set and any record. Where
+// one compares two checks, both are given the same today.
 
 part of fieldrules
 
@@ -8,18 +9,19 @@ pub proof fn named_fields_are_enough(
   rule: Text,
   record: Map<Text, Text>,
   rejected: [Text],
+  today: time.Date?,
   other: Map<Text, Text>,
   other_rejected: [Text],
 ) {
-  require rules.check(record, rejected).verdicts.get(rule) is some(:failed(fields))
+  require rules.check(record, rejected, today).verdicts.get(rule) is some(:failed(fields))
     and every name in fields {
       other.get(name) == record.get(name) and not other_rejected.has(name)
     }
 
-  claim rules.check(other, other_rejected).verdicts.get(rule) is some(:failed(_))
+  claim rules.check(other, other_rejected, today).verdicts.get(rule) is some(:failed(_))
 
-  if read_record(rules.form, record, rejected) returns Reading { entries, .. }
-      and read_record(rules.form, other, other_rejected) returns Reading {
+  if read_record(rules.form, record, rejected, today) returns Reading { entries, .. }
+      and read_record(rules.form, other, other_rejected, today) returns Reading {
         entries: other_entries,
         ..,
       } {
@@ -43,23 +45,24 @@ pub proof fn verdicts_survive_correction(
   rule: Text,
   record: Map<Text, Text>,
   rejected: [Text],
+  today: time.Date?,
   corrected: Map<Text, Text>,
   still_rejected: [Text],
 ) {
   require every name: Text {
-    rules.check(record, rejected).invalid.has(name)
+    rules.check(record, rejected, today).invalid.has(name)
       or (corrected.get(name) == record.get(name) and not still_rejected.has(name))
   }
 
-  spec earlier = rules.check(record, rejected).verdicts.get(rule)
-  spec later = rules.check(corrected, still_rejected).verdicts.get(rule)
+  spec earlier = rules.check(record, rejected, today).verdicts.get(rule)
+  spec later = rules.check(corrected, still_rejected, today).verdicts.get(rule)
 
   claim if earlier is some(:failed(_)) { later is some(:failed(_)) }
   claim if earlier is some(:passed) { later is some(:passed) }
 
   if earlier is some(:failed(_) | :passed)
-      and read_record(rules.form, record, rejected) returns Reading { entries, .. }
-      and read_record(rules.form, corrected, still_rejected) returns Reading {
+      and read_record(rules.form, record, rejected, today) returns Reading { entries, .. }
+      and read_record(rules.form, corrected, still_rejected, today) returns Reading {
         entries: corrected_entries,
         ..,
       } {
@@ -83,8 +86,9 @@ pub proof fn only_known_fields_are_blamed(
   rule: Text,
   record: Map<Text, Text>,
   rejected: [Text],
+  today: time.Date?,
 ) {
-  spec report = rules.check(record, rejected)
+  spec report = rules.check(record, rejected, today)
 
   claim if report.verdicts.get(rule) is some(:failed(fields)) {
     fields.size > 0 and every name in fields { not report.invalid.has(name) }
@@ -95,7 +99,7 @@ pub proof fn only_known_fields_are_blamed(
   }
 
   if report.verdicts.get(rule) is some(:failed(fields) | :undecided(fields))
-      and read_record(rules.form, record, rejected) returns Reading { entries, .. } {
+      and read_record(rules.form, record, rejected, today) returns Reading { entries, .. } {
     spec violation = rules.rules[rule].violation
     prove every name in fields {
       (entry_of(entries, name) is :unknown) == (truth_of(violation, entries) is :unknown)
@@ -115,8 +119,9 @@ pub proof fn no_field_is_named_twice(
   rule: Text,
   record: Map<Text, Text>,
   rejected: [Text],
+  today: time.Date?,
 ) {
-  spec report = rules.check(record, rejected)
+  spec report = rules.check(record, rejected, today)
 
   claim report.invalid.all_distinct(name => name)
   claim if report.verdicts.get(rule) is some(:failed(fields) | :undecided(fields)) {
@@ -129,20 +134,22 @@ pub proof fn no_field_is_named_twice(
 pub proof fn valid_means_every_rule_is_kept(
   fields: [(Text, Kind)],
   rules: [(Text, Rule)],
+  limits: [(Text, Limits)],
   record: Map<Text, Text>,
   rejected: [Text],
+  today: time.Date?,
 ) {
-  claim if RuleSet.new(fields, rules) returns accepted {
-    entries = read_record(accepted.form, record, rejected).entries
-    accepted.check(record, rejected).is_valid()
+  claim if RuleSet.new(fields, rules, limits) returns accepted {
+    entries = read_record(accepted.form, record, rejected, today).entries
+    accepted.check(record, rejected, today).is_valid()
       == (rejected.size == 0
         and every (name, kind) in fields { kind.read(record.get(name) else "") is not :unknown }
         and every (_, rule) in rules { truth_of(rule.violation, entries) is :no })
   }
 
-  if RuleSet.new(fields, rules) returns accepted {
-    spec entries = read_record(accepted.form, record, rejected).entries
-    spec report = accepted.check(record, rejected)
+  if RuleSet.new(fields, rules, limits) returns accepted {
+    spec entries = read_record(accepted.form, record, rejected, today).entries
+    spec report = accepted.check(record, rejected, today)
     if rejected.first() is some(name) { prove report.invalid.has(name) }
     if report.invalid.first() is some(name) { prove entry_of(entries, name) is :unknown }
     prove (report.invalid.size == 0)
@@ -160,16 +167,18 @@ pub proof fn valid_means_every_rule_is_kept(
 pub proof fn every_option_can_be_chosen(
   fields: [(Text, Kind)],
   rules: [(Text, Rule)],
+  limits: [(Text, Limits)],
   record: Map<Text, Text>,
   rejected: [Text],
+  today: time.Date?,
   name: Text,
   options: List<Text>,
 ) {
   require fields.has((name, :choice(options))), not rejected.has(name)
   require record.get(name) is some(entered) and options.has(entered)
 
-  claim if RuleSet.new(fields, rules) returns accepted {
-    not accepted.check(record, rejected).invalid.has(name)
+  claim if RuleSet.new(fields, rules, limits) returns accepted {
+    not accepted.check(record, rejected, today).invalid.has(name)
   }
 }
 
@@ -178,27 +187,29 @@ pub proof fn every_option_can_be_chosen(
 pub proof fn a_valid_record_has_its_dates_in_order(
   fields: [(Text, Kind)],
   rules: [(Text, Rule)],
+  limits: [(Text, Limits)],
   record: Map<Text, Text>,
   rejected: [Text],
+  today: time.Date?,
   start: Text,
   end: Text,
 ) {
   require fields.has((start, :date)), fields.has((end, :date))
   require any (_, rule) in rules { identical(rule, Rule.precedes(start, end)) }
 
-  claim if RuleSet.new(fields, rules) returns accepted
-      and accepted.check(record, rejected).is_valid()
+  claim if RuleSet.new(fields, rules, limits) returns accepted
+      and accepted.check(record, rejected, today).is_valid()
       and time.Date.parse(unicode.trim(record.get(start) else "")) is some(first)
       and time.Date.parse(unicode.trim(record.get(end) else "")) is some(last) {
     first.day_number() < last.day_number()
   }
 
-  valid_means_every_rule_is_kept(fields, rules, record, rejected)
-  if RuleSet.new(fields, rules) returns accepted
-      and accepted.check(record, rejected).is_valid()
+  valid_means_every_rule_is_kept(fields, rules, limits, record, rejected, today)
+  if RuleSet.new(fields, rules, limits) returns accepted
+      and accepted.check(record, rejected, today).is_valid()
       and time.Date.parse(unicode.trim(record.get(start) else "")) is some(first)
       and time.Date.parse(unicode.trim(record.get(end) else "")) is some(last) {
-    spec entries = read_record(accepted.form, record, rejected).entries
+    spec entries = read_record(accepted.form, record, rejected, today).entries
     prove accepted.form.get(start)?.kind == :date and accepted.form.get(end)?.kind == :date
     prove entry_of(entries, start) == Kind.date.read(record.get(start) else "")
     prove entry_of(entries, end) == Kind.date.read(record.get(end) else "")
@@ -214,8 +225,10 @@ pub proof fn a_valid_record_has_its_dates_in_order(
 pub proof fn a_valid_order_has_the_right_total(
   fields: [(Text, Kind)],
   rules: [(Text, Rule)],
+  limits: [(Text, Limits)],
   record: Map<Text, Text>,
   rejected: [Text],
+  today: time.Date?,
   price: Text,
   discount: Text,
   total: Text,
@@ -226,22 +239,22 @@ pub proof fn a_valid_order_has_the_right_total(
   claim if field(price).minus(field_or(discount, number(0))) returns net
       and Rule.compare(net, :equal, field(total)) returns sum
       and any (_, rule) in rules { identical(rule, sum) }
-      and RuleSet.new(fields, rules) returns accepted
-      and accepted.check(record, rejected).is_valid()
+      and RuleSet.new(fields, rules, limits) returns accepted
+      and accepted.check(record, rejected, today).is_valid()
       and cents_in(record, price) is some(charged)
       and cents_in(record, total) is some(due) {
     due == charged - (cents_in(record, discount) else 0)
   }
 
-  valid_means_every_rule_is_kept(fields, rules, record, rejected)
+  valid_means_every_rule_is_kept(fields, rules, limits, record, rejected, today)
   if field(price).minus(field_or(discount, number(0))) returns net
       and Rule.compare(net, :equal, field(total)) returns sum
       and any (_, rule) in rules { identical(rule, sum) }
-      and RuleSet.new(fields, rules) returns accepted
-      and accepted.check(record, rejected).is_valid()
+      and RuleSet.new(fields, rules, limits) returns accepted
+      and accepted.check(record, rejected, today).is_valid()
       and cents_in(record, price) is some(charged)
       and cents_in(record, total) is some(due) {
-    spec entries = read_record(accepted.form, record, rejected).entries
+    spec entries = read_record(accepted.form, record, rejected, today).entries
     prove accepted.form.get(discount)?.kind == :decimal(2)
     prove entry_of(entries, price) == Kind.decimal(2).read(record.get(price) else "")
     prove entry_of(entries, discount) == Kind.decimal(2).read(record.get(discount) else "")
@@ -306,11 +319,13 @@ pub proof fn a_stand_in_is_accepted_as_an_equality_is(form: Form, name: Text, st
 pub proof fn any_order_is_accepted(
   fields: [(Text, Kind)],
   rules: [(Text, Rule)],
+  limits: [(Text, Limits)],
   reordered: [(Text, Rule)],
 ) {
   require is_permutation(rules, reordered)
 
-  claim (RuleSet.new(fields, rules) succeeds) == (RuleSet.new(fields, reordered) succeeds)
+  claim (RuleSet.new(fields, rules, limits) succeeds)
+    == (RuleSet.new(fields, reordered, limits) succeeds)
 
   // Each rule is judged alone. All that they share is that no two may have the same name.
   permutation_distinct(rules, reordered, named => named.0)
@@ -320,20 +335,23 @@ pub proof fn any_order_is_accepted(
 pub proof fn order_changes_nothing(
   fields: [(Text, Kind)],
   rules: [(Text, Rule)],
+  limits: [(Text, Limits)],
   reordered: [(Text, Rule)],
   record: Map<Text, Text>,
   rejected: [Text],
+  today: time.Date?,
   rule: Text,
 ) {
   require is_permutation(rules, reordered)
 
-  claim if RuleSet.new(fields, rules) returns first
-      and RuleSet.new(fields, reordered) returns second {
-    first.check(record, rejected).verdicts.get(rule)
-      == second.check(record, rejected).verdicts.get(rule)
+  claim if RuleSet.new(fields, rules, limits) returns first
+      and RuleSet.new(fields, reordered, limits) returns second {
+    first.check(record, rejected, today).verdicts.get(rule)
+      == second.check(record, rejected, today).verdicts.get(rule)
   }
 
-  if RuleSet.new(fields, rules) returns first and RuleSet.new(fields, reordered) returns second {
+  if RuleSet.new(fields, rules, limits) returns first
+      and RuleSet.new(fields, reordered, limits) returns second {
     // Both hold the same rule under this name, and its verdict depends on no other.
     prove identical(first.rules.get(rule), second.rules.get(rule))
   }
@@ -348,11 +366,12 @@ pub proof fn accepted_sides_are_comparable(
   form: Form,
   record: Map<Text, Text>,
   rejected: [Text],
+  today: time.Date?,
 ) {
   require is_well_formed(compare(left, relation, right), form)
     or is_well_formed(Rule.compare(left, relation, right).violation, form)
 
-  spec entries = read_record(form, record, rejected).entries
+  spec entries = read_record(form, record, rejected, today).entries
 
   claim outcome_of(quantity_of(left, entries), relation, quantity_of(right, entries))
     is not :incomparable

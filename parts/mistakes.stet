@@ -127,7 +127,7 @@ fn Comparison.mistake(self, form: Form) -> Mistake? {
 // Whether entering the text is valid, and gives that same text.
 fn Field.can_hold(self, value: Text) -> Bool {
   entry = @kind.read(value)
-  entry == :known(:text(value)) and @fault(entry) is none
+  entry == :known(:text(value)) and @fault(entry, today: none) is none
 }
 
 fn Comparison.stand_in_mistake(self, form: Form) -> Mistake? {
@@ -165,17 +165,26 @@ fn Limits.mistake(self, kind: Kind) -> Mistake? {
 
   if @least is some(:length(count)) and count < 0 { return :impossible_length }
   if @most is some(:length(count)) and count <= 0 { return :impossible_length }
-  if @least is some(least) and @most is some(most) and least.measure() > most.measure() {
+  if @least is some(least) and @most is some(most) and least.is_always_above(most) {
     return :least_above_most
   }
 
   none
 }
 
+fn Limit.is_always_above(self, other: Limit) -> Bool {
+  match (self, other) {
+    (:days_from_today(days), :days_from_today(other_days)) => days > other_days
+    // Which of these is later depends on the day.
+    (:days_from_today(_), _) | (_, :days_from_today(_)) => false
+    else => @measure(today: none) > other.measure(today: none)
+  }
+}
+
 fn Limit.suits(self, kind: Kind) -> Bool {
   match self {
     :number(_) | :decimal(_, _) => kind is :integer | :decimal(_)
-    :date(_) => kind is :date
+    :date(_) | :days_from_today(_) => kind is :date
     :time_of_day(_) => kind is :time_of_day
     :moment(_) => kind is :moment
     :length(_) => kind is :text

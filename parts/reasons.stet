@@ -3,6 +3,7 @@
 part of fieldrules
 
 import decimal
+import time
 import unicode
 
 // An invalid field gets the first of these that applies. None holds the entry, which may be a
@@ -12,17 +13,19 @@ pub type Reason =
   | rejected
   // It doesn't fit this kind, which is its field's.
   | wrong_kind(Kind)
-  // It's below its least, which is this.
+  // One of its limits counts from today, and the caller gave none.
+  | needs_today
+  // It's below its least or above its most, which is this limit. One that counts from today is
+  // given as the date that it came to, unless that's beyond the calendar.
   | below(Limit)
-  // It's above its most, which is this.
   | above(Limit)
 
 // Takes the entry as the field's kind reads it, and returns none if it's blank or valid.
-fn Field.fault(self, entry: Entry) -> Reason? {
+fn Field.fault(self, entry: Entry, today: time.Date?) -> Reason? {
   match entry {
     :blank => none
     :unknown => :wrong_kind(@kind)
-    :known(value) => @limits.breach(value)
+    :known(value) => @limits.breach(value, today)
   }
 }
 
@@ -31,6 +34,7 @@ pub fn Reason.sentence(self, name: Str) -> Text {
   match self {
     :rejected => "{name} wasn't accepted."
     :wrong_kind(kind) => "{name} must be {kind.wanted()}."
+    :needs_today => "{name} can't be checked without today's date."
     :below(limit) => "{name} must be {limit.wanted("at least", "no earlier than")}."
     :above(limit) => "{name} must be {limit.wanted("at most", "no later than")}."
   }
@@ -62,6 +66,12 @@ fn Limit.wanted(self, for_size: Str, for_time: Str) -> Text {
     :length(count) => "{for_size} {count.with_noun("character")} long"
     :decimal(units, places) => "{for_size} {decimal.text(units, places)}"
     :date(day) => "{for_time} {day}"
+    :days_from_today(days) => {
+      // The sign is dropped from the text, since the least Int can't be negated.
+      count = days.with_commas().trim_prefix("-")
+      unit = if days is -1 | 1 { "day" } else { "days" }
+      "{for_time} {count} {unit} {if days < 0 { "before" } else { "after" }} today"
+    }
     :time_of_day(at) => "{for_time} {at}"
     :moment(at) => "{for_time} {"{at}".without_trailing_zeros()}"
   }

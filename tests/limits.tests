@@ -103,6 +103,7 @@ test "a limit has to suit its field's kind, and none suits a choice" {
     (:number(30), [:integer, :decimal(2)]),
     (:decimal(15, 1), [:integer, :decimal(2)]),
     (:date(day("2027-01-06")), [:date]),
+    (:days_from_today(0), [:date]),
     (clock("08:00"), [:time_of_day]),
     (instant("2027-01-06T09:00:00Z"), [:moment]),
     (:length(2), [:text]),
@@ -214,6 +215,8 @@ fn sentence_for(reason: Reason) -> Text { reason.sentence("it") }
 test sentence_for {
   :below(:decimal(1, 2))                         => "it must be at least 0.01."
   :above(:length(1))                             => "it must be at most 1 character long."
+  :needs_today                                   => "it can't be checked without today's date."
+  :above(:days_from_today(-1))                   => "it must be no later than 1 day before today."
   :above(:number(50))                            => "it must be at most 50."
   :below(:date(day("2027-06-01")))               => "it must be no earlier than 2027-06-01."
   :above(clock("18:00"))                         => "it must be no later than 18:00:00."
