@@ -1,8 +1,8 @@
 // Compares generated rules with a plain two-valued model, on every record of three small fields.
 
 import fieldrules {
-  Condition, Kind, Relation, Rule, RuleSet, Term, all_of, any_of, compare, field, field_or, filled,
-  number,
+  Condition, Kind, Limits, Relation, Rule, RuleSet, Term, all_of, any_of, compare, field, field_or,
+  filled, number,
 }
 
 type Name = a | b | c
@@ -145,10 +145,11 @@ fn every_record(inputs: [Str]) -> List<[Str; 3]> {
   inputs.flat_map(a => inputs.flat_map(b => inputs.map(c => [a, b, c])))
 }
 
-fn rule_set(demands: [(Text, Demand)]) -> RuleSet {
+fn rule_set(demands: [(Text, Demand)], limits: [(Text, Limits)] = []) -> RuleSet {
   RuleSet.new(
     Name.all.map(x => (x.name, :integer)),
     demands.map(((name, demand)) => (name[..], demand.rule())),
+    limits,
   )
 }
 
@@ -211,6 +212,28 @@ test "reordering the rules changes no verdict" (demands: [Demand; 4], ranks: [u8
   reordered = rule_set(shuffled)
   for inputs in every_record(["", "1", "2", typo]) {
     expect rules.check(record_of(inputs)) == reordered.check(record_of(inputs))
+  }
+}
+
+test "an entry outside its limits gets the verdicts that a rejected one does with no limits" (
+  demand: Demand,
+  ranges: [(Small, Small); 3],
+) {
+  least = Name.all.map(x => min(ranges[Int(x)].0, ranges[Int(x)].1))
+  most = Name.all.map(x => max(ranges[Int(x)].0, ranges[Int(x)].1))
+  limits = Name.all.map(
+    x => (Text(x.name), Limits { least: :number(least[Int(x)]), most: :number(most[Int(x)]) })
+  )
+  limited = rule_set([("rule", demand)], limits)
+  plain = rule_set([("rule", demand)])
+  for inputs in every_record(valid_inputs + [typo]) {
+    outside = Name.all.filter(
+      x => inputs[Int(x)].to_int() is some(n) and not (least[Int(x)] <= n <= most[Int(x)])
+    )
+    report = limited.check(record_of(inputs))
+    expected = plain.check(record_of(inputs), rejected: outside.map(x => Text(x.name)))
+    expect report.invalid == expected.invalid and report.verdicts == expected.verdicts
+    expect report.reasons.keys() == report.invalid
   }
 }
 
