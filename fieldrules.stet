@@ -16,7 +16,8 @@ pub type RuleSet { form: Form, rules: Map<Text, Rule> }
 // The declared fields, by their names.
 type Form = Map<Text, Field>
 
-type Field { kind: Kind, limits: Limits = Limits {} }
+// The kind is shared with the field's reasons, so that a check never copies a choice's options.
+type Field { kind: Frozen<Kind>, limits: Limits = Limits {} }
 
 pub data Report {
   // The fields that were treated as unknown. Each needs one complaint of its own.
@@ -146,7 +147,7 @@ fn form_without_limits(fields: [(Text, Kind)]) -> Form {
     }
 
     if form.has(name) { fail DeclarationError { name, mistake: :duplicate_field } }
-    form[name] = Field { kind }
+    form[name] = Field { kind: Frozen.of(kind) }
   }
 
   form
@@ -164,7 +165,7 @@ fn read_record(
       == if rejected.has(name) {
         :unknown
       } else if form.get(name) is some(declared) {
-        declared.kind.read(record.get(name) else "")
+        declared.kind.value.read(record.get(name) else "")
       } else {
         :blank
       }
@@ -173,7 +174,7 @@ fn read_record(
   rejected_names = Set.of(rejected)
   var entries = Entries(), reasons = Map<Text, Reason>()
   for name, declared in form {
-    entry = declared.kind.read(record.get(name) else "")
+    entry = declared.kind.value.read(record.get(name) else "")
     reason: Reason? = if rejected_names.has(name) {
       :rejected
     } else {

@@ -12,7 +12,7 @@ pub type Reason =
   // The caller rejected it.
   | rejected
   // It doesn't fit this kind, which is its field's.
-  | wrong_kind(Kind)
+  | wrong_kind(Frozen<Kind>)
   // One of its limits counts from today, and the caller gave none.
   | needs_today
   // It's below its least or above its most, which is this limit. One that counts from today is

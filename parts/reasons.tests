@@ -36,5 +36,5 @@ test "the invalid fields have reasons, in the same order, and no others do" {
   rules = RuleSet.new([("a", :text), ("b", :date), ("c", :integer), ("d", :date)], [])
   report = rules.check(Map.of_pairs([("c", "1"), ("b", "soon")]), rejected: ["token", "a", "a"])
   expect report.invalid == ["a", "b", "token"] and report.reasons.keys() == report.invalid
-  expect report.reasons.values() == [:rejected, :wrong_kind(:date), :rejected]
+  expect report.reasons.values() is [:rejected, :wrong_kind(:date), :rejected]
 }

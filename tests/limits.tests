@@ -95,7 +95,7 @@ test "a limit isn't rounded to its field's places" {
 
 test "a number that overflows doesn't fit its kind, whatever its limits" {
   expect reason_for(:integer, Limits { most: :number(5) }, "9223372036854775808")
-    == :wrong_kind(:integer)
+    is some(:wrong_kind(:integer))
 }
 
 test "a limit has to suit its field's kind, and none suits a choice" {

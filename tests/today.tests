@@ -58,7 +58,7 @@ test "one rule set serves for any day" {
 
 test "being rejected, and then not fitting, come before any limit" {
   given: time.Date? = each(some(today), none)
-  expect reason_for(booking(), "2027-02-30", given) == :wrong_kind(:date)
+  expect reason_for(booking(), "2027-02-30", given) is some(:wrong_kind(:date))
   report = booking().check(Map.of_pairs([("start", "2072-03-05")]), ["start"], given)
   expect report.invalid == ["start"] and report.reasons.values() == [:rejected]
 }
