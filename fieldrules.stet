@@ -5,13 +5,14 @@ pub module
 
 part parts/entries, parts/limits, parts/reasons
 part parts/comparisons, parts/conditions, parts/rules, parts/mistakes
-part parts/meaning, parts/intent, parts/well_formed, parts/lemmas, parts/laws
+part parts/meaning, parts/within, parts/intent, parts/well_formed, parts/lemmas, parts/laws
 
 import time
 
 // A record's fields and the rules between them. Build it once, and check many records with it.
 pub type RuleSet { form: Form, rules: Map<Text, Rule> }
   claim every _, rule in @rules { is_acceptable(rule, @form) }
+  claim every _, declared in @form { are_fit_limits(declared.limits, declared.kind.value) }
 
 // The declared fields, by their names.
 type Form = Map<Text, Field>
@@ -46,7 +47,10 @@ pub fn RuleSet.new(
       and every (_, rule) in rules { is_acceptable(rule, declared) })
 
   claim if succeeds { identical(result.form, form_of(fields, limits)) }
-  claim if succeeds { is_form_of(result.form, fields) }
+  claim if succeeds {
+    is_form_of(result.form, fields) and has_limits(result.form, limits)
+  }
+
   claim if succeeds {
     every (name, rule) in rules { identical(result.rules.get(name), some(rule)) }
   }
@@ -95,6 +99,8 @@ pub fn RuleSet.check(
   }
 
   claim result.invalid.all_distinct(name => name)
+  claim result.reasons.keys() == result.invalid
+  claim are_true_reasons(result.reasons, @form, record, rejected, today)
   claim every name: Text { result.verdicts.has(name) == @rules.has(name) }
   claim every name, rule in @rules {
     result.verdicts.get(name) is some(verdict) and is_verdict_of(verdict, rule, read)
@@ -124,8 +130,22 @@ pub fn Report.is_valid(self) -> Bool {
 }
 
 fn form_of(fields: [(Text, Kind)], limits: [(Text, Limits)]) -> Form {
+  claim succeeds
+    == (fields.all_distinct(named => named.0)
+      and limits.all_distinct(named => named.0)
+      and every (name, given) in limits {
+        any (declared, kind) in fields { declared == name and are_fit_limits(given, kind) }
+      })
+
+  claim if succeeds { is_form_of(result, fields) and has_limits(result, limits) }
+
   var form = form_without_limits(fields), limited = Set<Text>()
-  for (name, given) in limits {
+  for at, (name, given) in limits {
+    invariant is_form_of(form, fields) and has_limits(form, limits[..at])
+    invariant every each: Text {
+      limited.has(each) == any (earlier, _) in limits[..at] { earlier == each }
+    }
+
     edit declared = form.get(name) else fail DeclarationError { name, mistake: :undeclared_field }
     if limited.has(name) { fail DeclarationError { name, mistake: :duplicate_limits } }
     if given.mistake(declared.kind) is some(mistake) { fail DeclarationError { name, mistake } }
@@ -138,7 +158,7 @@ fn form_of(fields: [(Text, Kind)], limits: [(Text, Limits)]) -> Form {
 
 fn form_without_limits(fields: [(Text, Kind)]) -> Form {
   claim succeeds == fields.all_distinct(named => named.0)
-  claim if succeeds { is_form_of(result, fields) }
+  claim if succeeds { is_form_of(result, fields) and has_limits(result, []) }
 
   var form = Form()
   for at, (name, kind) in fields {
@@ -161,19 +181,29 @@ fn read_record(
 ) -> Reading {
   claim fit_their_kinds(result.entries, form)
   claim every name: Text {
-    entry_of(result.entries, name)
-      == if rejected.has(name) {
-        :unknown
-      } else if form.get(name) is some(declared) {
-        declared.kind.value.read(record.get(name) else "")
-      } else {
-        :blank
-      }
+    entry_of(result.entries, name) == entry_in(form, record, rejected, today, name)
   }
+
+  claim every name: Text {
+    result.reasons.has(name) == (entry_of(result.entries, name) is :unknown)
+  }
+
+  claim are_true_reasons(result.reasons, form, record, rejected, today)
 
   rejected_names = Set.of(rejected)
   var entries = Entries(), reasons = Map<Text, Reason>()
   for name, declared in form {
+    invariant every each: Text {
+      entry_of(entries, each)
+        == if form.has(each) and not _rest.has(each) {
+          entry_in(form, record, rejected, today, each)
+        } else {
+          :blank
+        }
+    }
+
+    invariant every each: Text { reasons.has(each) == (entry_of(entries, each) is :unknown) }
+
     entry = declared.kind.value.read(record.get(name) else "")
     reason: Reason? = if rejected_names.has(name) {
       :rejected
@@ -186,7 +216,18 @@ fn read_record(
   }
 
   // The caller may also reject a field that isn't declared.
-  for name in rejected {
+  for at, name in rejected {
+    invariant every each: Text {
+      entry_of(entries, each)
+        == if form.has(each) or rejected[..at].has(each) {
+          entry_in(form, record, rejected, today, each)
+        } else {
+          :blank
+        }
+    }
+
+    invariant every each: Text { reasons.has(each) == (entry_of(entries, each) is :unknown) }
+
     entries[name] = :unknown
     reasons[name] = :rejected
   }

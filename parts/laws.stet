@@ -143,7 +143,7 @@ pub proof fn valid_means_every_rule_is_kept(
     entries = read_record(accepted.form, record, rejected, today).entries
     accepted.check(record, rejected, today).is_valid()
       == (rejected.size == 0
-        and every (name, kind) in fields { kind.read(record.get(name) else "") is not :unknown }
+        and are_valid_entries(fields, limits, record, today)
         and every (_, rule) in rules { truth_of(rule.violation, entries) is :no })
   }
 
@@ -153,12 +153,29 @@ pub proof fn valid_means_every_rule_is_kept(
     if rejected.first() is some(name) { prove report.invalid.has(name) }
     if report.invalid.first() is some(name) { prove entry_of(entries, name) is :unknown }
     prove (report.invalid.size == 0)
-      == (rejected.size == 0
-        and every (name, kind) in fields { kind.read(record.get(name) else "") is not :unknown })
+      == (rejected.size == 0 and are_valid_entries(fields, limits, record, today))
     prove (every _, verdict in report.verdicts { verdict is :passed })
       == every _, rule in accepted.rules { truth_of(rule.violation, entries) is :no }
     prove (every _, rule in accepted.rules { truth_of(rule.violation, entries) is :no })
       == every (_, rule) in rules { truth_of(rule.violation, entries) is :no }
+  }
+}
+
+// Whether every entry fits its field's kind, and is blank or within the field's limits.
+spec fn are_valid_entries(
+  fields: [(Text, Kind)],
+  limits: [(Text, Limits)],
+  record: Map<Text, Text>,
+  today: time.Date?,
+) -> Bool {
+  every (name, kind) in fields {
+    match kind.read(record.get(name) else "") {
+      :blank => true
+      :unknown => false
+      :known(value) => every (limited, given) in limits {
+        if limited == name { is_within(value, given, today) }
+      }
+    }
   }
 }
 
@@ -179,6 +196,16 @@ pub proof fn every_option_can_be_chosen(
 
   claim if RuleSet.new(fields, rules, limits) returns accepted {
     not accepted.check(record, rejected, today).invalid.has(name)
+  }
+
+  if RuleSet.new(fields, rules, limits) returns accepted {
+    // No limit suits a choice, so it has none.
+    spec declared = accepted.form[name]
+    prove declared.kind.value == :choice(options)
+    prove are_fit_limits(declared.limits, :choice(options))
+    prove declared.limits == Limits {}
+    prove Kind.choice(options).read(record.get(name) else "") is not :unknown
+    prove entry_in(accepted.form, record, rejected, today, name) is not :unknown
   }
 }
 

@@ -41,6 +41,8 @@ fn Limits.breach(self, value: Value, today: time.Date?) -> Reason? {
 
 // A limit that counts from today becomes the date that it comes to, if the calendar has one.
 fn Limit.as_of(self, today: time.Date?) -> Limit {
+  claim is_given_as(self, result, today)
+
   if self is :days_from_today(days)
       and today is some(start)
       and start.plus_days(days) is some(day) {
@@ -54,6 +56,8 @@ fn Limit.as_of(self, today: time.Date?) -> Limit {
 // limit is beyond the calendar.
 fn Limit.measure(self, today: time.Date?) -> i128 {
   proved require today is not none or self is not :days_from_today(_)
+
+  claim bound_of(self, today) is some(bound) and result == bound
 
   match self {
     :number(whole) | :length(whole) => Number { whole }.measure()

@@ -159,6 +159,8 @@ fn StandIn.fits(self, name: Str, form: Form) -> Bool {
 }
 
 fn Limits.mistake(self, kind: Kind) -> Mistake? {
+  claim (result is none) == are_fit_limits(self, kind)
+
   if [@least, @most].any(given => given is some(limit) and not limit.suits(kind)) {
     return :unfit_limit
   }

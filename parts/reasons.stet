@@ -22,6 +22,9 @@ pub type Reason =
 
 // Takes the entry as the field's kind reads it, and returns none if it's blank or valid.
 fn Field.fault(self, entry: Entry, today: time.Date?) -> Reason? {
+  claim (result is not none) == (after_limits(entry, @limits, today) is :unknown)
+  claim if result is some(reason) { is_reason_for(reason, entry, self, today) }
+
   match entry {
     :blank => none
     :unknown => :wrong_kind(@kind)

@@ -9,6 +9,39 @@ spec fn is_form_of(form: Form, fields: [(Text, Kind)]) -> Bool {
   }
 }
 
+// Whether each field has the limits that it was given, or none if it was given none.
+spec fn has_limits(form: Form, limits: [(Text, Limits)]) -> Bool {
+  (every (name, given) in limits { form.get(name)?.limits == given })
+    and every name, declared in form {
+      declared.limits == Limits {} or limits.has((name, declared.limits))
+    }
+}
+
+spec fn are_fit_limits(limits: Limits, kind: Kind) -> Bool {
+  (if limits.least is some(least) { is_fit_limit(least, kind, shortest: 0) })
+    and (if limits.most is some(most) { is_fit_limit(most, kind, shortest: 1) })
+    and (if limits.least is some(least) and limits.most is some(most) {
+      not are_reversed(least, most)
+    })
+}
+
+spec fn is_fit_limit(limit: Limit, kind: Kind, shortest: Int) -> Bool {
+  match kind {
+    :text => limit is :length(count) and count >= shortest
+    :choice(_) => false
+    :integer | :decimal(_) => limit is :number(_) | :decimal(_, _)
+    :date => limit is :date(_) | :days_from_today(_)
+    :time_of_day => limit is :time_of_day(_)
+    :moment => limit is :moment(_)
+  }
+}
+
+// Whether the least is above the most, where neither counts from today or both do.
+spec fn are_reversed(least: Limit, most: Limit) -> Bool {
+  if least is :days_from_today(first) and most is :days_from_today(last) { return first > last }
+  bound_of(least, none) is some(low) and bound_of(most, none) is some(high) and low > high
+}
+
 spec fn is_acceptable(rule: Rule, form: Form) -> Bool {
   is_well_formed(rule.violation, form) and not always_fails(rule)
 }
@@ -47,12 +80,14 @@ spec fn is_test_of_text(comparison: Comparison, form: Form) -> Bool {
     and can_hold(right.operand, left.operand, form)
 }
 
-// If the first is a field and the second is a text, whether entering that text gives that value.
+// If the first is a field and the second is a text, whether entering that text is valid and gives
+// that value.
 spec fn can_hold(first: Operand, second: Operand, form: Form) -> Bool {
   if first is :field(name, _)
       and second is :constant(:text(value), _)
       and form.get(name) is some(declared) {
     return declared.kind.value.read(value) == :known(:text(value))
+      and is_within(:text(value), declared.limits, none)
   }
 
   true
