@@ -5,7 +5,8 @@ pub module
 
 part parts/entries, parts/limits, parts/reasons
 part parts/comparisons, parts/conditions, parts/rules, parts/mistakes
-part parts/meaning, parts/within, parts/intent, parts/well_formed, parts/lemmas, parts/laws
+part parts/meaning, parts/within, parts/intent, parts/well_formed, parts/lemmas
+part parts/laws, parts/limit_laws
 
 import time
 

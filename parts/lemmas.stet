@@ -30,6 +30,35 @@ proof fn grounds_are_enough(condition: Condition, entries: Entries, other: Entri
   }
 }
 
+// A condition has the same truth and grounds in two records whose entries all agree.
+proof fn only_entries_matter(condition: Condition, entries: Entries, other: Entries) {
+  require every name: Text { entry_of(other, name) == entry_of(entries, name) }
+
+  claim truth_of(condition, other) == truth_of(condition, entries)
+  claim every name: Text {
+    is_ground(condition, other, name) == is_ground(condition, entries, name)
+  }
+
+  match condition {
+    :filled(_) => {}
+    :comparison(comparison) => {
+      prove every summand in comparison.summands {
+        summand.operand.entry(other) == summand.operand.entry(entries)
+      }
+    }
+    :negated(inner) => only_entries_matter(inner, entries, other)
+    :at_least(_, conditions) => {
+      prove every each in conditions {
+        truth_of(each, other) == truth_of(each, entries) and every name: Text {
+          is_ground(each, other, name) == is_ground(each, entries, name)
+        }
+      } by {
+        only_entries_matter(each, entries, other)
+      }
+    }
+  }
+}
+
 // The grounds of a decided condition are all known, and those of an undecided one are all unknown.
 proof fn grounds_match_truth(condition: Condition, entries: Entries, name: Text) {
   claim if is_ground(condition, entries, name) {

@@ -20,7 +20,11 @@ pub type Limit =
   // For free text, this many Unicode code points, counting the spaces around the entry.
   | length(Int)
 
-pub fn Limit.amount<D: Decimal>(value: D) -> Limit { :decimal(value.units, D.places) }
+pub fn Limit.amount<D: Decimal>(value: D) -> Limit {
+  claim bound_of(result, none) is some(bound) and bound == value.units * 10.power(18 - D.places)
+
+  :decimal(value.units, D.places)
+}
 
 // Returns the reason that a value isn't within the limits, or none if it is.
 fn Limits.breach(self, value: Value, today: time.Date?) -> Reason? {

@@ -1,0 +1,163 @@
+// The package's promises about limits and reasons, stated on what `check` returns.
+
+part of fieldrules
+
+// Given today, an entry that fits its kind and isn't rejected is invalid just when it's outside its
+// limits. With no today, it's also invalid if a limit needs one. A blank field breaks no limit.
+pub proof fn limits_refuse_just_what_is_outside(
+  fields: [(Text, Kind)],
+  rules: [(Text, Rule)],
+  limits: [(Text, Limits)],
+  record: Map<Text, Text>,
+  rejected: [Text],
+  today: time.Date?,
+  name: Text,
+  kind: Kind,
+  given: Limits,
+) {
+  require fields.has((name, kind)), not rejected.has(name)
+  require limits.has((name, given))
+    or (given == Limits {} and every (limited, _) in limits { limited != name })
+
+  claim if today is not none { not lacks_today(given, today) }
+  claim if RuleSet.new(fields, rules, limits) returns accepted {
+    accepted.check(record, rejected, today).invalid.has(name)
+      == match kind.read(record.get(name) else "") {
+        :blank => false
+        :unknown => true
+        :known(value) => lacks_today(given, today)
+          or is_below(value, given, today)
+          or is_above(value, given, today)
+      }
+  }
+
+  if RuleSet.new(fields, rules, limits) returns accepted {
+    prove accepted.form.get(name) is some(declared)
+      and declared.kind.value == kind
+      and declared.limits == given
+  }
+}
+
+// Rejecting a field that's already invalid, as one outside its limits is, changes no verdict and
+// none of the fields that a verdict names.
+pub proof fn an_invalid_entry_is_as_if_rejected(
+  rules: RuleSet,
+  rule: Text,
+  record: Map<Text, Text>,
+  rejected: [Text],
+  also_rejected: [Text],
+  today: time.Date?,
+  name: Text,
+) {
+  require rules.check(record, rejected, today).invalid.has(name)
+  require every each: Text {
+    also_rejected.has(each) == (rejected.has(each) or each == name)
+  }
+
+  claim if rules.check(record, rejected, today).verdicts.get(rule) is some(first) {
+    rules.check(record, also_rejected, today).verdicts.get(rule) is some(second)
+      and are_alike(first, second)
+  }
+
+  if rules.rules.has(rule)
+      and read_record(rules.form, record, rejected, today) returns Reading { entries, .. }
+      and read_record(rules.form, record, also_rejected, today) returns Reading {
+        entries: other,
+        ..,
+      } {
+    prove every each: Text { entry_of(other, each) == entry_of(entries, each) }
+    only_entries_matter(rules.rules[rule].violation, entries, other)
+  }
+}
+
+// Whether two verdicts are the same, but for the order of their fields.
+spec fn are_alike(first: Verdict, second: Verdict) -> Bool {
+  match (first, second) {
+    (:passed, :passed) => true
+    (:failed(these), :failed(those)) | (:undecided(these), :undecided(those)) => every name: Text {
+      these.has(name) == those.has(name)
+    }
+    else => false
+  }
+}
+
+// Just the invalid fields have reasons, and each is the first that's true of what was entered.
+pub proof fn every_invalid_field_has_a_true_reason(
+  fields: [(Text, Kind)],
+  rules: [(Text, Rule)],
+  limits: [(Text, Limits)],
+  record: Map<Text, Text>,
+  rejected: [Text],
+  today: time.Date?,
+  name: Text,
+) {
+  claim if RuleSet.new(fields, rules, limits) returns accepted {
+    report = accepted.check(record, rejected, today)
+    report.reasons.has(name) == report.invalid.has(name)
+      and is_form_of(accepted.form, fields)
+      and has_limits(accepted.form, limits)
+      and are_true_reasons(report.reasons, accepted.form, record, rejected, today)
+  }
+}
+
+// This follows a limit all the way from the text that was entered, in the calendar's own terms: a
+// date is refused just when it's too few or too many days from today.
+pub proof fn a_date_is_refused_just_outside_its_days(
+  fields: [(Text, Kind)],
+  rules: [(Text, Rule)],
+  limits: [(Text, Limits)],
+  record: Map<Text, Text>,
+  today: time.Date,
+  name: Text,
+  soonest: Int,
+  latest: Int,
+) {
+  require fields.has((name, :date))
+  require limits.has(
+    (name, Limits { least: :days_from_today(soonest), most: :days_from_today(latest) })
+  )
+
+  claim if RuleSet.new(fields, rules, limits) returns accepted
+      and time.Date.parse(unicode.trim(record.get(name) else "")) is some(day) {
+    accepted.check(record, [], today).invalid.has(name)
+      == not (soonest <= day.day_number() - today.day_number() <= latest)
+  }
+
+  limits_refuse_just_what_is_outside(fields, rules, limits, record, [], today, name, :date, Limits {
+    least: :days_from_today(soonest),
+    most: :days_from_today(latest),
+  })
+}
+
+// The same for text: a password that's too short or too long never gets into a valid record.
+pub proof fn a_valid_record_has_text_of_the_right_length(
+  fields: [(Text, Kind)],
+  rules: [(Text, Rule)],
+  limits: [(Text, Limits)],
+  record: Map<Text, Text>,
+  rejected: [Text],
+  today: time.Date?,
+  name: Text,
+  shortest: Int,
+  longest: Int,
+) {
+  require fields.has((name, :text))
+  require limits.has((name, Limits { least: :length(shortest), most: :length(longest) }))
+
+  claim if RuleSet.new(fields, rules, limits) returns accepted
+      and accepted.check(record, rejected, today).is_valid()
+      and record.get(name) is some(entered)
+      and not unicode.trim(entered).is_empty() {
+    shortest <= entered.char_count() <= longest
+  }
+
+  valid_means_every_rule_is_kept(fields, rules, limits, record, rejected, today)
+}
+
+// `Limit.amount` is generic, so its claim is only proved for the types that it's given. This gives
+// it one.
+fn limit_in_cents(value: Cents) -> Limit {
+  claim bound_of(result, none) is some(bound) and bound * 100 == value.units * one
+
+  Limit.amount(value)
+}
