@@ -201,11 +201,8 @@ pub proof fn every_option_can_be_chosen(
   if RuleSet.new(fields, rules, limits) returns accepted {
     // No limit suits a choice, so it has none.
     spec declared = accepted.form[name]
-    prove declared.kind.value == :choice(options)
     prove are_fit_limits(declared.limits, :choice(options))
     prove declared.limits == Limits {}
-    prove Kind.choice(options).read(record.get(name) else "") is not :unknown
-    prove entry_in(accepted.form, record, rejected, today, name) is not :unknown
   }
 }
 
@@ -424,7 +421,6 @@ pub proof fn accepted_sides_are_comparable(
 
     // So both sides come to text, which can be compared for equality.
     prove quantity_of(left, entries) is :text(_) and quantity_of(right, entries) is :text(_)
-    prove scale_of(difference.summands[0].operand, form) is some(:text)
   }
 }
 

@@ -65,6 +65,7 @@ pub proof fn an_invalid_entry_is_as_if_rejected(
         entries: other,
         ..,
       } {
+    // The field was unknown already, so the rules see the same entries in both checks.
     prove every each: Text { entry_of(other, each) == entry_of(entries, each) }
     only_entries_matter(rules.rules[rule].violation, entries, other)
   }
@@ -150,8 +151,6 @@ pub proof fn a_valid_record_has_text_of_the_right_length(
       and not unicode.trim(entered).is_empty() {
     shortest <= entered.char_count() <= longest
   }
-
-  valid_means_every_rule_is_kept(fields, rules, limits, record, rejected, today)
 }
 
 // `Limit.amount` is generic, so its claim is only proved for the types that it's given. This gives
