@@ -50,8 +50,6 @@ Where one of these compares two checks, both are given the same today.
 - A field that the caller rejects is unknown even if it's blank.
 - A limit is compared with the value that's read. So 18:00:00.0009 is within a most of 18:00, since
   its last digit is dropped.
-- A field's least and most are given together. Giving a field limits twice is refused, so that
-  neither is silently lost.
 - A mistake in a field's limits is reported before any mistake in a rule.
 - Limits that no entry could meet are accepted unless the least is above the most, as with an
   integer from 1.2 to 1.8. Such a field can only be blank.

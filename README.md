@@ -37,8 +37,8 @@ invalid entries. demo/main.stet is a longer example, which `stet run demo/main.s
 
 ## Fields
 A record is a `Map<Text, Text>` of what was entered. A field is *blank* if it's missing or has only
-spaces, and *invalid* if its text doesn't fit its kind. To make a field invalid because of a check of
-your own, name it: `rules.check(record, rejected: ["email"])`.
+spaces, and *invalid* if its text doesn't fit its kind or is outside its limits. To make a field
+invalid because of a check of your own, name it: `rules.check(record, rejected: ["email"])`.
 
 | Kind | Accepts | Its constants |
 |-|-|-|
@@ -57,6 +57,82 @@ as the next second. As a time of day, `23:59:60` is invalid.
 
 Times of day don't wrap at midnight, so 23:00 doesn't precede 01:00, and a shift from 22:00 to 06:00
 has a negative length. A night shift needs moments.
+
+### Limits
+A start of 2072 for 2027 reads as a date, so it would be trusted, and would fail every rule that uses
+it. Give the field a *least*, a *most* or both, and it gets one complaint:
+
+```stet
+import forms/fieldrules { Limits, Rule, RuleSet, field, number }
+import time
+
+fn main() {
+  rules = RuleSet.new(
+    [("start", :date), ("end", :date), ("deposit_due", :date), ("email", :text)],
+    [
+      ("order", Rule.precedes("start", "end")),
+      ("deposit", Rule.compare(field("start").minus(field("deposit_due")), :at_most, number(90))),
+      ("email", Rule.required("email")),
+    ],
+    limits: [("start", Limits { least: :days_from_today(0), most: :days_from_today(730) })],
+  )
+
+  booking = Map<Text, Text>.of_pairs([
+    ("start", "2072-03-05"),
+    ("end", "2027-03-12"),
+    ("deposit_due", "2027-01-20"),
+    ("email", "ann@example.com"),
+  ])
+
+  report = rules.check(booking, today: time.Date { year: 2027, month: 1, day: 6 })
+  for name, reason in report.reasons { Console.print(reason.sentence(name)) }
+  for rule, verdict in report.verdicts {
+    if verdict is :failed(fields) { Console.print("{rule} failed: see {fields.join(", ")}") }
+  }
+}
+```
+
+This prints only `start must be no later than 2029-01-05.` The rules "order" and "deposit" are
+undecided, and wait for start.
+
+| Kind | Its limits |
+|-|-|
+| `:text` | `:length(8)`, in Unicode code points, counting the spaces around the entry |
+| `:choice(options)` | None |
+| `:integer`, `:decimal(places)` | `:number(50)`, `Limit.amount(d)` for a Decimal, or `:decimal(units, places)` |
+| `:date` | `:date(d)`, or `:days_from_today(n)`, where a negative n is before today |
+| `:time_of_day` | `:time_of_day(t)` |
+| `:moment` | `:moment(m)` |
+
+- A limit includes its own value, and is compared exactly with the value that's read. A blank field
+  breaks no limit.
+- An entry outside its limits is unknown in every rule, like any other that's invalid, and its
+  stand-in isn't used.
+- The package never reads a clock, so give `today` with each check. If a limit needs it and there's
+  none, the field is invalid unless it's blank.
+- Limits are for entries. A number, date or time that's a stand-in, or a constant in a rule, may lie
+  outside them. But a field can't hold text of a length that it can't have, so testing for that
+  text, or using it as a stand-in, is refused.
+
+`RuleSet.new` refuses limits that are given twice for one field or for a field that isn't declared, a
+limit that the table doesn't list for the field's kind, a negative length, and a most length of 0. It
+also refuses a least above the most, unless just one of them counts from today. The error has the
+field's name.
+
+### Reasons
+`report.reasons` gives each invalid field the first of these that applies:
+
+| Reason | Means | Its `sentence(name)`, for example |
+|-|-|-|
+| `:rejected` | You rejected it | email wasn't accepted. |
+| `:wrong_kind(kind)` | It doesn't fit its kind | payer must be one of "guest", "firm". |
+| `:needs_today` | A limit needs today, and you gave none | start can't be checked without today's date. |
+| `:below(limit)` | It's below its least | password must be at least 8 characters long. |
+| `:above(limit)` | It's above its most | discount must be at most 50. |
+
+The limit is the one that you declared, but one that counts from today becomes the `:date(d)` that it
+came to, if that's in the years 0 to 9999. A sentence never repeats the entry, and the name that you
+give it can be the field's label on the form.
 
 ## Rules
 | Rule | It fails if |
@@ -135,7 +211,8 @@ field twice, as `any_of([filled("a"), blank("a")])` does, may be undecided even 
 correction would give the same verdict.
 
 ## What's proved
-These hold for any accepted rule set, with or without stand-ins, and any record (parts/laws.stet):
+These hold for any accepted rule set, with or without stand-ins and limits, and any record. Where two
+checks are compared, both are given the same today (parts/laws.stet):
 - A failure names at least one field and no invalid one. The rule still fails in any record where
   those fields, blank ones included, are unchanged and not rejected. So no rule fails on account of
   an unknown value alone.
@@ -148,6 +225,15 @@ These hold for any accepted rule set, with or without stand-ins, and any record 
 - `is_valid` is true just when nothing is rejected, no entry is invalid and every declared rule
   passes. So a record that breaks a rule is never valid, and a good one is never turned away.
 
+So do these, about limits and reasons (parts/limit_laws.stet, parts/within.stet):
+- Given today, an entry that fits its kind and isn't rejected is invalid just when it's outside its
+  limits. With no today, it's also invalid if a limit needs one. A blank field breaks no limit, and a
+  valid record has every filled field within its limits.
+- An entry outside its limits gives every rule the verdict that it would get if you had rejected that
+  field, and the verdict names the same fields.
+- Every invalid field has exactly one reason, and no other field has any. It's the first that's true
+  of the entry, and it has the field's own kind or limit, or the date that the limit came to.
+
 Those verdicts are about the rule that you wrote:
 - Each rule in the table fails when the table says, and is also proved to pass or be undecided when
   it should. That's claimed on each builder of a rule, a condition or a side, so it covers any
@@ -157,8 +243,8 @@ Those verdicts are about the rule that you wrote:
   same as `field`. So with the rule `price - discount (0 if blank) = total` on decimals with two
   places, a valid record that has a price and a total has the right total, to the cent.
 - A number, a date or a time has exactly the value that Stet's own parser reads, down to a moment's
-  microseconds. Unless it's blank or rejected, it's invalid just when that parser refuses it, and a
-  choice just when it isn't an option, ignoring spaces around either (parts/entries.stet).
+  microseconds. Unless it's blank, it fits its kind just when that parser takes it, and a choice just
+  when it's an option, ignoring spaces around either (parts/entries.stet).
 - `RuleSet.new` accepts every declaration that has none of the mistakes listed above, and no other.
   So days are never mixed with seconds, and text is never added or ordered (parts/well_formed.stet).
 - `RuleSet.new` and `check` end, and don't panic unless they run out of stack or memory.
@@ -173,11 +259,13 @@ Those verdicts are about the rule that you wrote:
 - The proof about `RuleSet.new` looks at a rule once it's built. That the rule still has every field
   and stand-in that you gave it is only tested. So is which kinds a constant goes with, as `date(d)`
   does with `:date`.
-- `amount` is generic. It's proved for a Decimal with two places, and the conversion that it calls
-  is proved for every number of places.
+- `amount` and `Limit.amount` are generic. They're proved for a Decimal with two places, and the
+  conversion that they rely on is proved for every number of places.
+- A reason's sentence is only tested. It's made from the name and the reason alone, so it never sees
+  the entry.
 - Which mistake and name a `DeclarationError` reports, its message, and the order of a report's
   verdicts and fields are only tested.
 
 Separately from the proofs, generated rules are tested against a two-valued model
-(tests/model.tests), and generated sums of numbers, dates and times against plain arithmetic
-(tests/sums.tests).
+(tests/model.tests), generated sums of numbers, dates and times against plain arithmetic
+(tests/sums.tests), and generated limits against plain counting (tests/reasons.tests).
