@@ -1,7 +1,14 @@
 # Notes
 
 ## Open questions
-None.
+The ticket on giving way says that a rule is "checked as usual" unless the other rule fails. For a
+rule that would fail on its own, that clashes with SPEC.md in two places, and SPEC.md was kept. Is
+that what the owner wants? Say that "same" (password = again) gives way to "one" (exactly one of
+password and token), and the passwords differ:
+- If token is invalid, "one" is undecided, and correcting token could make "same" pass. A failure
+  would break rule 2, so "same" is undecided, and waits for token.
+- If token is blank, "one" passes, and filling token would make "same" pass. Naming only password and
+  again would break rules 3 and 8, so "same" fails and names token too.
 
 ## What must always hold
 Where one of these compares two checks, both are given the same today.
@@ -10,7 +17,8 @@ Where one of these compares two checks, both are given the same today.
 2. A rule reported as failed still fails however the unknown fields are corrected.
 3. Every failure names the fields that were enough to decide it.
 4. Reordering the rules changes no verdict.
-5. A rule is undecided only while one of its fields is invalid, and it says which.
+5. A rule is undecided only while one of its fields is invalid, and it says which. The fields of a
+   rule that it gives way to count as its own, as those of a condition do.
 6. A record that breaks a rule is never reported as valid.
 7. A stand-in is used only for a blank field, and never for an invalid or rejected one.
 8. A failed rule still fails in any record where the fields that it names are unchanged and not
@@ -22,6 +30,8 @@ Where one of these compares two checks, both are given the same today.
 11. Every invalid field has exactly one reason, and it's true of that entry. No other field has one.
 12. A reason's sentence never repeats the entry.
 13. The package never reads a clock.
+14. A rule and one that gives way to it are never both reported as failed.
+15. Giving way never changes whether a record is valid.
 
 ## Other rules
 - An invalid entry is neither present nor absent, since clearing it is a correction. So "exactly one
@@ -55,3 +65,8 @@ Where one of these compares two checks, both are given the same today.
   integer from 1.2 to 1.8. Such a field can only be blank.
 - A number that's too large for its kind doesn't fit its kind, even if it's above its most too.
 - A sentence gives a moment in UTC, whatever offset the entry has.
+- A failed rule that gives way names its own fields first, and then the other rule's.
+- A rule that's undecided on its own waits for just its own fields, even if the rule that it gives
+  way to is undecided too.
+- A mistake in giving way is reported after any mistake in a rule, and a chain is reported last.
+- A rule that's declared to give way twice is refused even if it's to the same rule both times.
