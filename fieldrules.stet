@@ -11,12 +11,15 @@ part parts/laws, parts/limit_laws
 import time
 
 // A record's fields and the rules between them. Build it once, and check many records with it.
-pub type RuleSet { form: Form, rules: Map<Text, Rule> }
+pub type RuleSet { form: Form, rules: Map<Text, Rule>, gives_way: GivingWay }
   claim every _, rule in @rules { is_acceptable(rule, @form) }
   claim every _, declared in @form { are_fit_limits(declared.limits, declared.kind.value) }
 
 // The declared fields, by their names.
 type Form = Map<Text, Field>
+
+// For the name of each rule that gives way, the name of the rule that it gives way to.
+type GivingWay = Map<Text, Text>
 
 // The kind is shared with the field's reasons, so that a check never copies a choice's options.
 type Field { kind: Frozen<Kind>, limits: Limits = Limits {} }
@@ -34,11 +37,13 @@ pub data Report {
 type Reading { entries: Entries, reasons: Map<Text, Reason> }
 
 // Takes the name and kind of each field, and the name of each rule with the rule itself. `limits`
-// has the name of each field that has limits, with its limits.
+// has the name of each field that has limits, with its limits. `gives_way` has the name of each
+// rule that gives way, and then the name of the rule whose failure makes it pass.
 pub fn RuleSet.new(
   fields: [(Text, Kind)],
   rules: [(Text, Rule)],
   limits: [(Text, Limits)] = [],
+  gives_way: [(Text, Text)] = [],
 ) -> RuleSet fails DeclarationError {
   claim never panics except ["deep recursion"]
   claim terminates
@@ -78,7 +83,8 @@ pub fn RuleSet.new(
     named_rules[name] = rule
   }
 
-  RuleSet { form, rules: named_rules }
+  giving_way = giving_way_of(gives_way, named_rules)
+  RuleSet { form, rules: named_rules, gives_way: giving_way }
 }
 
 // Gives every rule a verdict. The record has the text that was entered in each field, and a field
@@ -172,6 +178,31 @@ fn form_without_limits(fields: [(Text, Kind)]) -> Form {
   }
 
   form
+}
+
+fn giving_way_of(pairs: [(Text, Text)], rules: Map<Text, Rule>) -> GivingWay {
+  var gives_way = GivingWay()
+  for (name, other) in pairs {
+    if not rules.has(name) { fail DeclarationError { name, mistake: :undeclared_rule } }
+    if not rules.has(other) {
+      fail DeclarationError { name, mistake: :no_such_rule(other) }
+    }
+
+    if name == other {
+      fail DeclarationError { name, mistake: :gives_way_to_itself }
+    }
+
+    if gives_way.has(name) { fail DeclarationError { name, mistake: :gives_way_twice } }
+    gives_way[name] = other
+  }
+
+  for (name, other) in pairs {
+    if gives_way.has(other) {
+      fail DeclarationError { name, mistake: :gives_way_in_chain(other) }
+    }
+  }
+
+  gives_way
 }
 
 fn read_record(

@@ -18,7 +18,7 @@ pub type Mistake =
   | always_fails
   // The field's stand-in is a field or a sum, or a constant that the field can't be compared with.
   | unfit_stand_in(field: Text)
-  // The rest are mistakes in limits, so the error has the field's name.
+  // The next five are mistakes in limits, so the error has the field's name.
   | undeclared_field
   | duplicate_limits
   // The limit doesn't suit the field's kind. No limit suits a choice.
@@ -26,6 +26,14 @@ pub type Mistake =
   // A length is negative, or the most is 0.
   | impossible_length
   | least_above_most
+  // The rest are mistakes in giving way, so the error names the rule that was to give way.
+  | undeclared_rule
+  // The rule that it gives way to isn't declared.
+  | no_such_rule(other: Text)
+  | gives_way_to_itself
+  | gives_way_twice
+  // The rule that it gives way to gives way too.
+  | gives_way_in_chain(other: Text)
 
 pub DeclarationError is Shown {
   fn text(self) -> Text {
@@ -44,6 +52,11 @@ pub DeclarationError is Shown {
       :unfit_limit => "the field '{@name}' has a limit that doesn't suit its kind"
       :impossible_length => "the field '{@name}' has a negative length, or a most length of 0"
       :least_above_most => "the field '{@name}' has a least that's above its most"
+      :undeclared_rule => "rule '{@name}' gives way, but isn't declared"
+      :no_such_rule(other) => "rule '{@name}' gives way to '{other}', which isn't declared"
+      :gives_way_to_itself => "rule '{@name}' gives way to itself"
+      :gives_way_twice => "rule '{@name}' is declared to give way more than once"
+      :gives_way_in_chain(other) => "rule '{@name}' gives way to '{other}', which itself gives way"
     }
   }
 }

@@ -111,4 +111,9 @@ test message_for {
   :unfit_limit                       => "the field 'x' has a limit that doesn't suit its kind"
   :impossible_length                 => "the field 'x' has a negative length, or a most length of 0"
   :least_above_most                  => "the field 'x' has a least that's above its most"
+  :undeclared_rule                   => "rule 'x' gives way, but isn't declared"
+  :no_such_rule("ordre")             => "rule 'x' gives way to 'ordre', which isn't declared"
+  :gives_way_to_itself               => "rule 'x' gives way to itself"
+  :gives_way_twice                   => "rule 'x' is declared to give way more than once"
+  :gives_way_in_chain("count")       => "rule 'x' gives way to 'count', which itself gives way"
 }
