@@ -126,6 +126,13 @@ pub fn RuleSet.check(
     verdicts[name] = rule.verdict(entries)
   }
 
+  // However many rules give way to one, its finding is worked out once.
+  var findings = Map<Text, Finding>()
+  for name, other in @gives_way {
+    if not findings.has(other) { findings[other] = @rules[other].finding(entries) }
+    verdicts[name] = verdicts[name].giving_way_to(findings[other])
+  }
+
   Report { invalid: reasons.keys(), verdicts, reasons }
 }
 

@@ -10,8 +10,12 @@ pub type Verdict =
   | passed
   // These fields, as they stand, break the rule whatever the others hold.
   | failed(fields: List<Text>)
-  // The rule can't be decided until one or more of these invalid fields are corrected.
+  // The rule waits for one or more of these invalid fields to be corrected.
   | undecided(fields: List<Text>)
+
+// Whether a rule is broken, and the fields that make it so. Unlike a verdict, it has those even if
+// the rule passes.
+type Finding { is_broken: Truth, grounds: List<Text> }
 
 // The condition must not be true.
 pub fn Rule.excluding(take condition: Condition) -> Rule {
@@ -160,6 +164,27 @@ fn Rule.verdict(self, entries: Entries) -> Verdict {
   var grounds = Set<Text>()
   @violation.add_grounds(evaluation, entries, edit grounds)
   if evaluation.truth is :yes { :failed(grounds.keys()) } else { :undecided(grounds.keys()) }
+}
+
+fn Rule.finding(self, entries: Entries) -> Finding {
+  proved require can_evaluate(@violation, entries)
+
+  evaluation = @violation.evaluate(entries)
+  var grounds = Set<Text>()
+  @violation.add_grounds(evaluation, entries, edit grounds)
+  Finding { is_broken: evaluation.truth, grounds: grounds.keys() }
+}
+
+// Turns the verdict that a rule gets on its own into the one that it gets by giving way.
+fn Verdict.giving_way_to(self, other: Finding) -> Verdict {
+  match (self, other.is_broken) {
+    (_, :yes) => :passed
+    // A failure has to survive every correction, and one might make the other rule fail.
+    (:failed(_), :unknown) => :undecided(other.grounds)
+    // Its own fields aren't enough, since it only fails while the other rule passes.
+    (:failed(fields), :no) => :failed(without_repeats(fields + other.grounds))
+    else => self
+  }
 }
 
 fn without_repeats(names: [Text]) -> List<Text> {

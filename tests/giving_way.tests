@@ -1,6 +1,6 @@
 // Worked examples of a rule that gives way to another.
 
-import fieldrules { DeclarationError, Kind, Mistake, Rule, RuleSet, field, number }
+import fieldrules { DeclarationError, Kind, Mistake, Report, Rule, RuleSet, Verdict, field, number }
 
 const fields: [(Text, Kind)] = [
   ("start", :date),
@@ -58,4 +58,83 @@ test "a rule that's refused on its own is refused though it gives way" {
   expect RuleSet.new(fields, rules, gives_way: [
     ("none", each("order", "ordre")),
   ]) fails DeclarationError { name: "none", mistake: :always_fails }
+}
+
+const to_order: [(Text, Text)] = [("stay", "order"), ("count", "order")]
+const email = "ann@example.com"
+
+// Takes the start, the end, the nights and the email.
+fn booking(entered: [Str; 4], gives_way: [(Text, Text)] = to_order) -> Report {
+  record = Map.of_pairs(List.filled_by(4, at => (fields[at].0, Text(entered[at]))))
+  RuleSet.new(fields, booking_rules(), gives_way: gives_way).check(record)
+}
+
+test "a swapped booking gets one complaint" {
+  report = booking(["2027-03-12", "2027-03-05", "7", email])
+  expect report.verdicts.keys() == ["order", "stay", "count", "email"]
+  expect report.verdicts.values() == [:failed(["start", "end"]), :passed, :passed, :passed]
+  expect not report.is_valid() and report.invalid == []
+}
+
+test "a rule that doesn't give way still fails" {
+  swapped = ["2027-03-12", "2027-03-05", "7", ""]
+  expect booking(swapped).verdicts.values()
+    == [:failed(["start", "end"]), :passed, :passed, :failed(["email"])]
+  expect booking(swapped, gives_way: []).verdicts.count((_, verdict) => verdict is :failed(_)) == 4
+}
+
+test "a rule is checked as usual when the one that it gives way to passes" {
+  expect booking(["2027-03-05", "2027-03-06", "7", email]).verdicts.values()
+    == [:passed, :failed(["end", "start"]), :failed(["end", "start", "nights"]), :passed]
+  expect booking(["2027-03-05", "2027-03-12", "7", email]).is_valid()
+}
+
+test "an undecided rule gives way too, and its field stays invalid" {
+  swapped = booking(["2027-03-12", "2027-03-05", "seven", email])
+  expect swapped.invalid == ["nights"] and swapped.reasons["nights"] is :wrong_kind(_)
+  expect swapped.verdicts.values() == [:failed(["start", "end"]), :passed, :passed, :passed]
+  expect booking(["2027-03-05", "2027-03-12", "seven", email]).verdicts.values()
+    == [:passed, :passed, :undecided(["nights"]), :passed]
+}
+
+test "no rule fails for a mistyped start, or for blank dates" {
+  report = booking(["2027-02-30", "2027-03-12", "7", email])
+  waits: Verdict = :undecided(["start"])
+  expect report.invalid == ["start"] and report.reasons["start"] is :wrong_kind(_)
+  expect report.verdicts.values() == [waits, waits, waits, :passed]
+  expect booking(["", "", "", email]).is_valid()
+}
+
+// The two passwords differ, and "same" is declared before the rule that it gives way to.
+fn sign_in(token: Str, rejected: [Text] = []) -> Map<Text, Verdict> {
+  rules = RuleSet.new(
+    [("password", :text), ("again", :text), ("token", :text)],
+    [
+      ("same", Rule.compare(field("password"), :equal, field("again"))),
+      ("one", Rule.exactly_one(["password", "token"])),
+    ],
+    gives_way: [("same", "one")],
+  )
+
+  record = Map<Text, Text>.of_pairs([("password", "apple"), ("again", "apply"), ("token", token)])
+  rules.check(record, rejected).verdicts
+}
+
+test "a comparison can give way to a rule on a group" {
+  verdicts = sign_in("t1")
+  expect verdicts["one"] == :failed(["password", "token"]) and verdicts["same"] == :passed
+}
+
+test "a failure also names the fields that keep the other rule from failing" {
+  verdicts = sign_in("")
+  expect verdicts["one"] == :passed and verdicts["same"] == :failed(["password", "again", "token"])
+}
+
+test "a rule doesn't fail while a correction could make it give way" {
+  verdicts = sign_in("t?", rejected: ["token"])
+  expect verdicts["one"] == :undecided(["token"]) and verdicts["same"] == :undecided(["token"])
+}
+
+test "a rule that's undecided on its own waits for just its own fields" {
+  expect sign_in("t?", rejected: ["token", "again"])["same"] == :undecided(["again"])
 }
