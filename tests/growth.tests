@@ -57,3 +57,16 @@ test "a rule of any shape takes work in proportion to its size" (
   expect (report.verdicts["true"] is :passed) == (report.verdicts["false"] is :failed(_))
   expect not report.is_valid()
 }
+
+test "a large rule isn't evaluated again for each rule that gives way to it" {
+  names = List.filled_by(depth, at => "field {at}")
+  report = tasks.isolated(limits: limits, () => {
+    RuleSet.new(
+      names.map(name => (name, Kind.integer)),
+      names.map(name => (name, Rule.required(name))) + [("any", Rule.at_least_one(names))],
+      gives_way: names.map(name => (name, Text("any"))),
+    ).check(Map.of_pairs([("field 0", "1")]))
+  })
+
+  expect names[1..].all(name => report.verdicts[name] == :failed([name, "field 0"]))
+}

@@ -145,11 +145,16 @@ fn every_record(inputs: [Str]) -> List<[Str; 3]> {
   inputs.flat_map(a => inputs.flat_map(b => inputs.map(c => [a, b, c])))
 }
 
-fn rule_set(demands: [(Text, Demand)], limits: [(Text, Limits)] = []) -> RuleSet {
+fn rule_set(
+  demands: [(Text, Demand)],
+  limits: [(Text, Limits)] = [],
+  gives_way: [(Text, Text)] = [],
+) -> RuleSet {
   RuleSet.new(
     Name.all.map(x => (x.name, :integer)),
     demands.map(((name, demand)) => (name[..], demand.rule())),
     limits,
+    gives_way,
   )
 }
 
@@ -234,6 +239,66 @@ test "an entry outside its limits gets the verdicts that a rejected one does wit
     expected = plain.check(record_of(inputs), rejected: outside.map(x => Text(x.name)))
     expect report.invalid == expected.invalid and report.verdicts == expected.verdicts
     expect report.reasons.keys() == report.invalid
+  }
+}
+
+test "a rule that gives way fails just when it's broken and the other is kept, however it's corrected" (
+  demand: Demand,
+  other: Demand,
+) {
+  named: List<(Text, Demand)> = [("rule", demand), ("other", other)]
+  rules = rule_set(named, gives_way: [("rule", "other")])
+  corrections = every_record(valid_inputs).map(inputs => {
+    values: Values = [inputs[0].to_int(), inputs[1].to_int(), inputs[2].to_int()]
+    (inputs, other.is_met(values) and not demand.is_met(values))
+  })
+
+  for inputs in every_record(valid_inputs + [typo]) {
+    report = rules.check(record_of(inputs))
+    verdict = report.verdicts["rule"]
+    var kept = Name.all.filter(x => inputs[Int(x)] != typo)
+    match verdict {
+      :passed => {}
+      :failed(fields) => {
+        kept.retain(x => fields.has(x.name))
+        expect kept.size == fields.size > 0
+      }
+      :undecided(fields) => {
+        expect fields.size > 0 and fields.all(name => report.invalid.has(name))
+        continue
+      }
+    }
+
+    for (corrected, should_fail) in corrections {
+      if kept.all(x => corrected[Int(x)] == inputs[Int(x)]) {
+        expect should_fail == (verdict is :failed(_))
+      }
+    }
+  }
+}
+
+test "giving way changes no more of a report than it has to, in any order" (demands: [Demand; 5]) {
+  named = List.filled_by(5, at => ("{at}", demands[at]))
+  pairs: List<(Text, Text)> = [("0", "1"), ("4", "3"), ("2", "1")]
+  gives_way = Map.of_pairs(pairs)
+  rules = rule_set(named, gives_way: pairs)
+  reversed = rule_set(named.reversed(), gives_way: pairs.reversed())
+  plain = rule_set(named)
+  for inputs in every_record(["", "1", "2", typo]) {
+    report = rules.check(record_of(inputs))
+    usual = plain.check(record_of(inputs))
+    expect report == reversed.check(record_of(inputs))
+    expect report.is_valid() == usual.is_valid()
+    expect report.invalid == usual.invalid and report.reasons == usual.reasons
+    for name, verdict in report.verdicts {
+      match (usual.verdicts[name], gives_way.get(name).map(other => usual.verdicts[other])) {
+        (_, some(:failed(_))) => expect verdict == :passed
+        (:failed(_), some(:undecided(fields))) => expect verdict == :undecided(fields)
+        (:failed(own), some(:passed)) =>
+          expect verdict is :failed(fields) and fields.first_items(own.size) == own
+        else => expect verdict == usual.verdicts[name]
+      }
+    }
   }
 }
 
