@@ -6,7 +6,7 @@ pub module
 part parts/entries, parts/limits, parts/reasons
 part parts/comparisons, parts/conditions, parts/rules, parts/mistakes
 part parts/meaning, parts/within, parts/intent, parts/well_formed, parts/lemmas
-part parts/laws, parts/limit_laws
+part parts/laws, parts/limit_laws, parts/giving_way_laws
 
 import time
 
@@ -14,6 +14,9 @@ import time
 pub type RuleSet { form: Form, rules: Map<Text, Rule>, gives_way: GivingWay }
   claim every _, rule in @rules { is_acceptable(rule, @form) }
   claim every _, declared in @form { are_fit_limits(declared.limits, declared.kind.value) }
+  claim every name, other in @gives_way {
+    @rules.has(name) and @rules.has(other) and not @gives_way.has(other)
+  }
 
 // The declared fields, by their names.
 type Form = Map<Text, Field>
@@ -50,7 +53,8 @@ pub fn RuleSet.new(
   claim succeeds
     == (form_of(fields, limits) returns declared
       and rules.all_distinct(named => named.0)
-      and every (_, rule) in rules { is_acceptable(rule, declared) })
+      and every (_, rule) in rules { is_acceptable(rule, declared) }
+      and can_give_way(gives_way, rules))
 
   claim if succeeds { identical(result.form, form_of(fields, limits)) }
   claim if succeeds {
@@ -66,6 +70,8 @@ pub fn RuleSet.new(
       any (declared, _) in rules { declared == name }
     }
   }
+
+  claim if succeeds { has_pairs(result.gives_way, gives_way) }
 
   form = form_of(fields, limits)
   nothing_known: Entries = Map.of(form.keys(), name => (name, :unknown))
@@ -110,30 +116,95 @@ pub fn RuleSet.check(
   claim are_true_reasons(result.reasons, @form, record, rejected, today)
   claim every name: Text { result.verdicts.has(name) == @rules.has(name) }
   claim every name, rule in @rules {
-    result.verdicts.get(name) is some(verdict) and is_verdict_of(verdict, rule, read)
+    result.verdicts.get(name) is some(verdict) and match @gives_way.get(name) {
+      none => is_verdict_of(verdict, rule, read)
+      some(other) => is_verdict_giving_way(verdict, rule, @rules[other], read)
+    }
   }
 
   // The laws compare two calls, so they need to know exactly what each verdict is computed from.
   claim read_record(@form, record, rejected, today) returns _
+  claim identical(result.reasons, read_record(@form, record, rejected, today).reasons)
   claim every name, rule in @rules {
-    rule.verdict(read) returns _ and result.verdicts.get(name) == rule.verdict(read)
+    rule.verdict(read) returns _ and match @gives_way.get(name) {
+      none => result.verdicts.get(name) == rule.verdict(read)
+      some(other) => @rules[other].finding(read) returns _
+        and rule.verdict(read).giving_way_to(@rules[other].finding(read)) returns _
+        and result.verdicts.get(name)
+          == rule.verdict(read).giving_way_to(@rules[other].finding(read))
+    }
   }
 
   Reading { entries, reasons } = take read_record(@form, record, rejected, today)
   var verdicts = Map<Text, Verdict>()
   for name, rule in @rules {
+    invariant every each: Text {
+      if @rules.get(each) is some(done) and not _rest.has(each) {
+        done.verdict(entries) returns _ and verdicts.get(each) == done.verdict(entries)
+      } else {
+        not verdicts.has(each)
+      }
+    }
+
+    invariant every each, verdict in verdicts { is_verdict_of(verdict, @rules[each], entries) }
+
     proof well_formed_can_be_evaluated(rule.violation, @form, entries)
     verdicts[name] = rule.verdict(entries)
+  }
+
+  @give_way(edit verdicts, entries)
+  Report { invalid: reasons.keys(), verdicts, reasons }
+}
+
+// Takes the verdict that each rule gets on its own, and changes those of the rules that give way.
+fn RuleSet.give_way(self, edit verdicts: Map<Text, Verdict>, entries: Entries) {
+  proved require fit_their_kinds(entries, @form)
+  proved require every name, rule in @rules {
+    verdicts.get(name) is some(verdict) and is_verdict_of(verdict, rule, entries)
+  }
+
+  spec usual = old verdicts
+
+  claim never panics except ["deep recursion"]
+  claim terminates
+  claim every name: Text {
+    @gives_way.has(name) or verdicts.get(name) == usual.get(name)
+  }
+
+  claim every name, other in @gives_way {
+    @rules[other].finding(entries) returns _
+      and usual[name].giving_way_to(@rules[other].finding(entries)) returns _
+      and verdicts.get(name) == usual[name].giving_way_to(@rules[other].finding(entries))
+  }
+
+  claim every name, other in @gives_way {
+    verdicts.get(name) is some(verdict)
+      and is_verdict_giving_way(verdict, @rules[name], @rules[other], entries)
   }
 
   // However many rules give way to one, its finding is worked out once.
   var findings = Map<Text, Finding>()
   for name, other in @gives_way {
+    invariant every each, finding in findings {
+      @rules.has(each)
+        and @rules[each].finding(entries) returns _
+        and finding == @rules[each].finding(entries)
+    }
+
+    invariant every each: Text {
+      if @gives_way.get(each) is some(first) and not _rest.has(each) {
+        findings.has(first)
+          and usual[each].giving_way_to(findings[first]) returns _
+          and verdicts.get(each) == usual[each].giving_way_to(findings[first])
+      } else {
+        verdicts.get(each) == usual.get(each)
+      }
+    }
+
+    proof well_formed_can_be_evaluated(@rules[other].violation, @form, entries)
     if not findings.has(other) { findings[other] = @rules[other].finding(entries) }
     verdicts[name] = verdicts[name].giving_way_to(findings[other])
   }
-
-  Report { invalid: reasons.keys(), verdicts, reasons }
 }
 
 // Returns true if no entry is invalid and every rule passed.
@@ -188,8 +259,17 @@ fn form_without_limits(fields: [(Text, Kind)]) -> Form {
 }
 
 fn giving_way_of(pairs: [(Text, Text)], rules: Map<Text, Rule>) -> GivingWay {
+  claim succeeds
+    == (pairs.all_distinct(pair => pair.0) and every (name, other) in pairs {
+      rules.has(name) and rules.has(other) and every (giving, _) in pairs { giving != other }
+    })
+
+  claim if succeeds { has_pairs(result, pairs) }
+
   var gives_way = GivingWay()
-  for (name, other) in pairs {
+  for at, (name, other) in pairs {
+    invariant has_pairs(gives_way, pairs[..at])
+
     if not rules.has(name) { fail DeclarationError { name, mistake: :undeclared_rule } }
     if not rules.has(other) {
       fail DeclarationError { name, mistake: :no_such_rule(other) }

@@ -25,16 +25,10 @@ pub proof fn named_fields_are_enough(
         entries: other_entries,
         ..,
       } {
-    spec violation = rules.rules[rule].violation
-    prove every name: Text {
-      if is_ground(violation, entries, name) {
-        entry_of(other_entries, name) == entry_of(entries, name)
-      }
-    } by {
-      grounds_match_truth(violation, entries, name)
+    known_grounds_are_enough(rules.rules[rule].violation, entries, other_entries)
+    if rules.gives_way.get(rule) is some(first) {
+      known_grounds_are_enough(rules.rules[first].violation, entries, other_entries)
     }
-
-    grounds_are_enough(violation, entries, other_entries)
   }
 }
 
@@ -66,16 +60,10 @@ pub proof fn verdicts_survive_correction(
         entries: corrected_entries,
         ..,
       } {
-    spec violation = rules.rules[rule].violation
-    prove every name: Text {
-      if is_ground(violation, entries, name) {
-        entry_of(corrected_entries, name) == entry_of(entries, name)
-      }
-    } by {
-      grounds_match_truth(violation, entries, name)
+    known_grounds_are_enough(rules.rules[rule].violation, entries, corrected_entries)
+    if rules.gives_way.get(rule) is some(other) {
+      known_grounds_are_enough(rules.rules[other].violation, entries, corrected_entries)
     }
-
-    grounds_are_enough(violation, entries, corrected_entries)
   }
 }
 
@@ -101,12 +89,17 @@ pub proof fn only_known_fields_are_blamed(
   if report.verdicts.get(rule) is some(:failed(fields) | :undecided(fields))
       and read_record(rules.form, record, rejected, today) returns Reading { entries, .. } {
     spec violation = rules.rules[rule].violation
+
+    // That of the rule that it gives way to, or else its own again.
+    spec other = rules.rules[rules.gives_way.get(rule) else rule].violation
     prove every name in fields {
-      (entry_of(entries, name) is :unknown) == (truth_of(violation, entries) is :unknown)
+      (entry_of(entries, name) is :unknown) == (report.verdicts.get(rule) is some(:undecided(_)))
     } by {
       grounds_match_truth(violation, entries, name)
+      grounds_match_truth(other, entries, name)
     }
 
+    unknown_has_a_ground(other, entries)
     unknown_has_a_ground(violation, entries)
     failure_has_a_ground(rules.rules[rule], entries)
   }
@@ -135,11 +128,12 @@ pub proof fn valid_means_every_rule_is_kept(
   fields: [(Text, Kind)],
   rules: [(Text, Rule)],
   limits: [(Text, Limits)],
+  gives_way: [(Text, Text)],
   record: Map<Text, Text>,
   rejected: [Text],
   today: time.Date?,
 ) {
-  claim if RuleSet.new(fields, rules, limits) returns accepted {
+  claim if RuleSet.new(fields, rules, limits, gives_way) returns accepted {
     entries = read_record(accepted.form, record, rejected, today).entries
     accepted.check(record, rejected, today).is_valid()
       == (rejected.size == 0
@@ -147,7 +141,7 @@ pub proof fn valid_means_every_rule_is_kept(
         and every (_, rule) in rules { truth_of(rule.violation, entries) is :no })
   }
 
-  if RuleSet.new(fields, rules, limits) returns accepted {
+  if RuleSet.new(fields, rules, limits, gives_way) returns accepted {
     spec entries = read_record(accepted.form, record, rejected, today).entries
     spec report = accepted.check(record, rejected, today)
     if rejected.first() is some(name) { prove report.invalid.has(name) }
@@ -185,6 +179,7 @@ pub proof fn every_option_can_be_chosen(
   fields: [(Text, Kind)],
   rules: [(Text, Rule)],
   limits: [(Text, Limits)],
+  gives_way: [(Text, Text)],
   record: Map<Text, Text>,
   rejected: [Text],
   today: time.Date?,
@@ -194,11 +189,11 @@ pub proof fn every_option_can_be_chosen(
   require fields.has((name, :choice(options))), not rejected.has(name)
   require record.get(name) is some(entered) and options.has(entered)
 
-  claim if RuleSet.new(fields, rules, limits) returns accepted {
+  claim if RuleSet.new(fields, rules, limits, gives_way) returns accepted {
     not accepted.check(record, rejected, today).invalid.has(name)
   }
 
-  if RuleSet.new(fields, rules, limits) returns accepted {
+  if RuleSet.new(fields, rules, limits, gives_way) returns accepted {
     // No limit suits a choice, so it has none.
     spec declared = accepted.form[name]
     prove are_fit_limits(declared.limits, :choice(options))
@@ -212,6 +207,7 @@ pub proof fn a_valid_record_has_its_dates_in_order(
   fields: [(Text, Kind)],
   rules: [(Text, Rule)],
   limits: [(Text, Limits)],
+  gives_way: [(Text, Text)],
   record: Map<Text, Text>,
   rejected: [Text],
   today: time.Date?,
@@ -221,15 +217,15 @@ pub proof fn a_valid_record_has_its_dates_in_order(
   require fields.has((start, :date)), fields.has((end, :date))
   require any (_, rule) in rules { identical(rule, Rule.precedes(start, end)) }
 
-  claim if RuleSet.new(fields, rules, limits) returns accepted
+  claim if RuleSet.new(fields, rules, limits, gives_way) returns accepted
       and accepted.check(record, rejected, today).is_valid()
       and time.Date.parse(unicode.trim(record.get(start) else "")) is some(first)
       and time.Date.parse(unicode.trim(record.get(end) else "")) is some(last) {
     first.day_number() < last.day_number()
   }
 
-  valid_means_every_rule_is_kept(fields, rules, limits, record, rejected, today)
-  if RuleSet.new(fields, rules, limits) returns accepted
+  valid_means_every_rule_is_kept(fields, rules, limits, gives_way, record, rejected, today)
+  if RuleSet.new(fields, rules, limits, gives_way) returns accepted
       and accepted.check(record, rejected, today).is_valid()
       and time.Date.parse(unicode.trim(record.get(start) else "")) is some(first)
       and time.Date.parse(unicode.trim(record.get(end) else "")) is some(last) {
@@ -251,6 +247,7 @@ pub proof fn a_valid_order_has_the_right_total(
   fields: [(Text, Kind)],
   rules: [(Text, Rule)],
   limits: [(Text, Limits)],
+  gives_way: [(Text, Text)],
   record: Map<Text, Text>,
   rejected: [Text],
   today: time.Date?,
@@ -264,18 +261,18 @@ pub proof fn a_valid_order_has_the_right_total(
   claim if field(price).minus(field_or(discount, number(0))) returns net
       and Rule.compare(net, :equal, field(total)) returns sum
       and any (_, rule) in rules { identical(rule, sum) }
-      and RuleSet.new(fields, rules, limits) returns accepted
+      and RuleSet.new(fields, rules, limits, gives_way) returns accepted
       and accepted.check(record, rejected, today).is_valid()
       and cents_in(record, price) is some(charged)
       and cents_in(record, total) is some(due) {
     due == charged - (cents_in(record, discount) else 0)
   }
 
-  valid_means_every_rule_is_kept(fields, rules, limits, record, rejected, today)
+  valid_means_every_rule_is_kept(fields, rules, limits, gives_way, record, rejected, today)
   if field(price).minus(field_or(discount, number(0))) returns net
       and Rule.compare(net, :equal, field(total)) returns sum
       and any (_, rule) in rules { identical(rule, sum) }
-      and RuleSet.new(fields, rules, limits) returns accepted
+      and RuleSet.new(fields, rules, limits, gives_way) returns accepted
       and accepted.check(record, rejected, today).is_valid()
       and cents_in(record, price) is some(charged)
       and cents_in(record, total) is some(due) {
@@ -345,12 +342,13 @@ pub proof fn any_order_is_accepted(
   fields: [(Text, Kind)],
   rules: [(Text, Rule)],
   limits: [(Text, Limits)],
+  gives_way: [(Text, Text)],
   reordered: [(Text, Rule)],
 ) {
   require is_permutation(rules, reordered)
 
-  claim (RuleSet.new(fields, rules, limits) succeeds)
-    == (RuleSet.new(fields, reordered, limits) succeeds)
+  claim (RuleSet.new(fields, rules, limits, gives_way) succeeds)
+    == (RuleSet.new(fields, reordered, limits, gives_way) succeeds)
 
   // Each rule is judged alone. All that they share is that no two may have the same name.
   permutation_distinct(rules, reordered, named => named.0)
@@ -361,6 +359,7 @@ pub proof fn order_changes_nothing(
   fields: [(Text, Kind)],
   rules: [(Text, Rule)],
   limits: [(Text, Limits)],
+  gives_way: [(Text, Text)],
   reordered: [(Text, Rule)],
   record: Map<Text, Text>,
   rejected: [Text],
@@ -369,16 +368,21 @@ pub proof fn order_changes_nothing(
 ) {
   require is_permutation(rules, reordered)
 
-  claim if RuleSet.new(fields, rules, limits) returns first
-      and RuleSet.new(fields, reordered, limits) returns second {
+  claim if RuleSet.new(fields, rules, limits, gives_way) returns first
+      and RuleSet.new(fields, reordered, limits, gives_way) returns second {
     first.check(record, rejected, today).verdicts.get(rule)
       == second.check(record, rejected, today).verdicts.get(rule)
   }
 
-  if RuleSet.new(fields, rules, limits) returns first
-      and RuleSet.new(fields, reordered, limits) returns second {
-    // Both hold the same rule under this name, and its verdict depends on no other.
+  if RuleSet.new(fields, rules, limits, gives_way) returns first
+      and RuleSet.new(fields, reordered, limits, gives_way) returns second {
+    // Both hold the same rule under this name, and its verdict depends on no other but the one that
+    // it gives way to.
     prove identical(first.rules.get(rule), second.rules.get(rule))
+    prove first.gives_way.get(rule) == second.gives_way.get(rule)
+    if first.gives_way.get(rule) is some(other) {
+      prove identical(first.rules.get(other), second.rules.get(other))
+    }
   }
 }
 

@@ -30,6 +30,28 @@ proof fn grounds_are_enough(condition: Condition, entries: Entries, other: Entri
   }
 }
 
+// Those grounds are all known, so the other record need only agree on the known ones.
+proof fn known_grounds_are_enough(condition: Condition, entries: Entries, other: Entries) {
+  require every name: Text {
+    if is_ground(condition, entries, name) and entry_of(entries, name) is not :unknown {
+      entry_of(other, name) == entry_of(entries, name)
+    }
+  }
+
+  claim truth_of(condition, entries) is :unknown
+    or truth_of(condition, other) == truth_of(condition, entries)
+
+  if truth_of(condition, entries) is not :unknown {
+    prove every name: Text {
+      if is_ground(condition, entries, name) { entry_of(other, name) == entry_of(entries, name) }
+    } by {
+      grounds_match_truth(condition, entries, name)
+    }
+
+    grounds_are_enough(condition, entries, other)
+  }
+}
+
 // A condition has the same truth and grounds in two records whose entries all agree.
 proof fn only_entries_matter(condition: Condition, entries: Entries, other: Entries) {
   require every name: Text { entry_of(other, name) == entry_of(entries, name) }

@@ -8,6 +8,7 @@ pub proof fn limits_refuse_just_what_is_outside(
   fields: [(Text, Kind)],
   rules: [(Text, Rule)],
   limits: [(Text, Limits)],
+  gives_way: [(Text, Text)],
   record: Map<Text, Text>,
   rejected: [Text],
   today: time.Date?,
@@ -20,7 +21,7 @@ pub proof fn limits_refuse_just_what_is_outside(
     or (given == Limits {} and every (limited, _) in limits { limited != name })
 
   claim if today is not none { not lacks_today(given, today) }
-  claim if RuleSet.new(fields, rules, limits) returns accepted {
+  claim if RuleSet.new(fields, rules, limits, gives_way) returns accepted {
     accepted.check(record, rejected, today).invalid.has(name)
       == match kind.read(record.get(name) else "") {
         :blank => false
@@ -31,7 +32,7 @@ pub proof fn limits_refuse_just_what_is_outside(
       }
   }
 
-  if RuleSet.new(fields, rules, limits) returns accepted {
+  if RuleSet.new(fields, rules, limits, gives_way) returns accepted {
     prove accepted.form.get(name) is some(declared)
       and declared.kind.value == kind
       and declared.limits == given
@@ -68,6 +69,9 @@ pub proof fn an_invalid_entry_is_as_if_rejected(
     // The field was unknown already, so the rules see the same entries in both checks.
     prove every each: Text { entry_of(other, each) == entry_of(entries, each) }
     only_entries_matter(rules.rules[rule].violation, entries, other)
+    if rules.gives_way.get(rule) is some(first) {
+      only_entries_matter(rules.rules[first].violation, entries, other)
+    }
   }
 }
 
@@ -87,12 +91,13 @@ pub proof fn every_invalid_field_has_a_true_reason(
   fields: [(Text, Kind)],
   rules: [(Text, Rule)],
   limits: [(Text, Limits)],
+  gives_way: [(Text, Text)],
   record: Map<Text, Text>,
   rejected: [Text],
   today: time.Date?,
   name: Text,
 ) {
-  claim if RuleSet.new(fields, rules, limits) returns accepted {
+  claim if RuleSet.new(fields, rules, limits, gives_way) returns accepted {
     report = accepted.check(record, rejected, today)
     report.reasons.has(name) == report.invalid.has(name)
       and is_form_of(accepted.form, fields)
@@ -107,6 +112,7 @@ pub proof fn a_date_is_refused_just_outside_its_days(
   fields: [(Text, Kind)],
   rules: [(Text, Rule)],
   limits: [(Text, Limits)],
+  gives_way: [(Text, Text)],
   record: Map<Text, Text>,
   today: time.Date,
   name: Text,
@@ -118,16 +124,24 @@ pub proof fn a_date_is_refused_just_outside_its_days(
     (name, Limits { least: :days_from_today(soonest), most: :days_from_today(latest) })
   )
 
-  claim if RuleSet.new(fields, rules, limits) returns accepted
+  claim if RuleSet.new(fields, rules, limits, gives_way) returns accepted
       and time.Date.parse(unicode.trim(record.get(name) else "")) is some(day) {
     accepted.check(record, [], today).invalid.has(name)
       == not (soonest <= day.day_number() - today.day_number() <= latest)
   }
 
-  limits_refuse_just_what_is_outside(fields, rules, limits, record, [], today, name, :date, Limits {
-    least: :days_from_today(soonest),
-    most: :days_from_today(latest),
-  })
+  limits_refuse_just_what_is_outside(
+    fields,
+    rules,
+    limits,
+    gives_way,
+    record,
+    [],
+    today,
+    name,
+    :date,
+    Limits { least: :days_from_today(soonest), most: :days_from_today(latest) },
+  )
 }
 
 // The same for text: a password that's too short or too long never gets into a valid record.
@@ -135,6 +149,7 @@ pub proof fn a_valid_record_has_text_of_the_right_length(
   fields: [(Text, Kind)],
   rules: [(Text, Rule)],
   limits: [(Text, Limits)],
+  gives_way: [(Text, Text)],
   record: Map<Text, Text>,
   rejected: [Text],
   today: time.Date?,
@@ -145,7 +160,7 @@ pub proof fn a_valid_record_has_text_of_the_right_length(
   require fields.has((name, :text))
   require limits.has((name, Limits { least: :length(shortest), most: :length(longest) }))
 
-  claim if RuleSet.new(fields, rules, limits) returns accepted
+  claim if RuleSet.new(fields, rules, limits, gives_way) returns accepted
       and accepted.check(record, rejected, today).is_valid()
       and record.get(name) is some(entered)
       and not unicode.trim(entered).is_empty() {

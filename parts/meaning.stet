@@ -127,6 +127,20 @@ spec fn is_verdict_of(verdict: Verdict, rule: Rule, entries: Entries) -> Bool {
   }
 }
 
+// The same, for a rule that gives way to another.
+spec fn is_verdict_giving_way(verdict: Verdict, rule: Rule, other: Rule, entries: Entries) -> Bool {
+  if truth_of(other.violation, entries) is :yes { return verdict is :passed }
+  if truth_of(rule.violation, entries) is not :yes { return is_verdict_of(verdict, rule, entries) }
+  if truth_of(other.violation, entries) is :unknown {
+    return is_verdict_of(verdict, other, entries)
+  }
+
+  verdict is :failed(fields) and fields.all_distinct(name => name) and every name: Text {
+    fields.has(name)
+      == (is_ground(rule.violation, entries, name) or is_ground(other.violation, entries, name))
+  }
+}
+
 // Whether the list has each of the condition's grounds once, and nothing else.
 spec fn are_grounds(fields: [Text], condition: Condition, entries: Entries) -> Bool {
   fields.all_distinct(name => name)

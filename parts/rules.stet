@@ -169,6 +169,11 @@ fn Rule.verdict(self, entries: Entries) -> Verdict {
 fn Rule.finding(self, entries: Entries) -> Finding {
   proved require can_evaluate(@violation, entries)
 
+  claim never panics except ["deep recursion"]
+  claim terminates
+  claim result.is_broken == truth_of(@violation, entries)
+  claim are_grounds(result.grounds, @violation, entries)
+
   evaluation = @violation.evaluate(entries)
   var grounds = Set<Text>()
   @violation.add_grounds(evaluation, entries, edit grounds)

@@ -42,6 +42,22 @@ spec fn are_reversed(least: Limit, most: Limit) -> Bool {
   bound_of(least, none) is some(low) and bound_of(most, none) is some(high) and low > high
 }
 
+// Whether each pair names two declared rules, no rule gives way twice, and none that's given way to
+// gives way. So none gives way to itself.
+spec fn can_give_way(pairs: [(Text, Text)], rules: [(Text, Rule)]) -> Bool {
+  pairs.all_distinct(pair => pair.0) and every (name, other) in pairs {
+    (any (declared, _) in rules { declared == name })
+      and (any (declared, _) in rules { declared == other })
+      and every (giving, _) in pairs { giving != other }
+  }
+}
+
+// Whether the map has each of the pairs, and nothing else.
+spec fn has_pairs(gives_way: GivingWay, pairs: [(Text, Text)]) -> Bool {
+  (every (name, other) in pairs { gives_way.get(name) == other })
+    and every name, other in gives_way { pairs.has((name, other)) }
+}
+
 spec fn is_acceptable(rule: Rule, form: Form) -> Bool {
   is_well_formed(rule.violation, form) and not always_fails(rule)
 }
