@@ -267,9 +267,7 @@ fn giving_way_of(pairs: [(Text, Text)], rules: Map<Text, Rule>) -> GivingWay {
   claim if succeeds { has_pairs(result, pairs) }
 
   var gives_way = GivingWay()
-  for at, (name, other) in pairs {
-    invariant has_pairs(gives_way, pairs[..at])
-
+  for (name, other) in pairs {
     if not rules.has(name) { fail DeclarationError { name, mistake: :undeclared_rule } }
     if not rules.has(other) {
       fail DeclarationError { name, mistake: :no_such_rule(other) }

@@ -194,9 +194,10 @@ pub proof fn every_option_can_be_chosen(
   }
 
   if RuleSet.new(fields, rules, limits, gives_way) returns accepted {
-    // No limit suits a choice, so it has none.
     spec declared = accepted.form[name]
     prove are_fit_limits(declared.limits, :choice(options))
+
+    // No limit suits a choice, so it has none.
     prove declared.limits == Limits {}
   }
 }
