@@ -200,6 +200,48 @@ blank field, since filling it might mend the record.
   equality. So a number can't stand in for a date, and a choice's stand-in must be an option. A field
   or a sum is refused too.
 
+### Giving way
+Swapping the dates of a booking breaks three rules, though both dates are valid, and only one of the
+complaints helps. Let the other two rules *give way* to that one:
+
+```stet
+import forms/fieldrules { Rule, RuleSet, field, number }
+
+fn main() {
+  stay = field("end").minus(field("start"))
+  rules = RuleSet.new(
+    [("start", :date), ("end", :date), ("nights", :integer)],
+    [
+      ("order", Rule.precedes("start", "end")),
+      ("stay", Rule.compare(stay, :at_least, number(2))),
+      ("count", Rule.compare(stay, :equal, field("nights"))),
+    ],
+    gives_way: [("stay", "order"), ("count", "order")],
+  )
+
+  report =
+    rules.check(Map.of_pairs([("start", "2027-03-12"), ("end", "2027-03-05"), ("nights", "7")]))
+  for rule, verdict in report.verdicts {
+    if verdict is :failed(fields) { Console.print("{rule} failed: see {fields.join(", ")}") }
+  }
+}
+```
+
+This prints only `order failed: see start, end`. A rule that gives way gets this verdict:
+
+| The other rule | If this one would fail on its own | If it wouldn't |
+|-|-|-|
+| Fails | It passes | It passes |
+| Passes | It fails, and also names the fields that make the other pass | As usual |
+| Is undecided | It's undecided, and waits for the same fields as the other | As usual |
+
+So a failure still survives every correction, and the fields that it names are still enough to decide
+it. Any kind of rule can give way, or be given way to, and several can give way to the same one.
+
+`RuleSet.new` refuses a name that isn't that of a declared rule, and a rule that gives way to itself,
+more than once, or to one that itself gives way. The error has the name of the rule that was to give
+way. A rule that would be refused on its own is still refused.
+
 ## Verdicts
 - `:passed`
 - `:failed(fields)` names fields that are enough to break the rule. It may name more than the fewest
@@ -211,8 +253,8 @@ field twice, as `any_of([filled("a"), blank("a")])` does, may be undecided even 
 correction would give the same verdict.
 
 ## What's proved
-These hold for any accepted rule set, with or without stand-ins and limits, and any record. Where two
-checks are compared, both are given the same today (parts/laws.stet):
+These hold for any accepted rule set, with or without stand-ins, limits and giving way, and any
+record. Where two checks are compared, both are given the same today (parts/laws.stet):
 - A failure names at least one field and no invalid one. The rule still fails in any record where
   those fields, blank ones included, are unchanged and not rejected. So no rule fails on account of
   an unknown value alone.
@@ -234,11 +276,17 @@ So do these, about limits and reasons (parts/limit_laws.stet, parts/within.stet)
 - Every invalid field has exactly one reason, and no other field has any. It's the first that's true
   of the entry, and it has the field's own kind or limit, or the date that the limit came to.
 
+And these, about giving way (parts/giving_way_laws.stet, parts/meaning.stet):
+- A rule that gives way gets the verdict in the table under "Giving way". So it and the rule that it
+  gives way to are never both reported as failed.
+- Giving way never changes whether a record is valid, which fields are invalid, or their reasons.
+- A rule that gives way to none keeps its verdict, and the fields that it names.
+
 Those verdicts are about the rule that you wrote:
-- Each rule in the table fails when the table says, and is also proved to pass or be undecided when
-  it should. That's claimed on each builder of a rule, a condition or a side, so it covers any
-  nesting. Conditions follow Kleene's logic, and sums are exact (parts/intent.stet,
-  parts/meaning.stet).
+- Unless it gives way, each rule in the table under "Rules" fails when the table says, and is also
+  proved to pass or be undecided when it should. That's claimed on each builder of a rule, a
+  condition or a side, so it covers any nesting. Conditions follow Kleene's logic, and sums are exact
+  (parts/intent.stet, parts/meaning.stet).
 - `field_or` comes to its stand-in when the field is blank and isn't rejected, and is otherwise the
   same as `field`. So with the rule `price - discount (0 if blank) = total` on decimals with two
   places, a valid record that has a price and a total has the right total, to the cent.
@@ -254,6 +302,8 @@ Those verdicts are about the rule that you wrote:
 - That the work grows in proportion to a rule's size, however it's nested, is only tested
   (tests/growth.tests). `RuleSet.new` also searches a choice's options once for each test of it,
   and once for each stand-in.
+- That a rule isn't evaluated again for each one that gives way to it is only tested. So is that the
+  order of the pairs in `gives_way` changes no verdict.
 - Which text counts as a number, a date or a time is up to Stet's parsers, and is only tested here,
   by examples.
 - The proof about `RuleSet.new` looks at a rule once it's built. That the rule still has every field
