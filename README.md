@@ -282,11 +282,12 @@ And these, about giving way (parts/giving_way_laws.stet, parts/meaning.stet):
 - Giving way never changes whether a record is valid, which fields are invalid, or their reasons.
 - A rule that gives way to none keeps its verdict, and the fields that it names.
 
-Those verdicts are about the rule that you wrote:
-- Unless it gives way, each rule in the table under "Rules" fails when the table says, and is also
-  proved to pass or be undecided when it should. That's claimed on each builder of a rule, a
-  condition or a side, so it covers any nesting. Conditions follow Kleene's logic, and sums are exact
-  (parts/intent.stet, parts/meaning.stet).
+And these, about the rules that you write (parts/intent.stet, parts/meaning.stet):
+- Unless it gives way, a rule with no invalid field fails just when the table under "Rules" says, and
+  otherwise passes. That holds however it's nested, and sums are exact.
+- An invalid field counts as neither filled nor blank. A rule that uses one is undecided unless its
+  other fields settle it, with each condition judged on its own. So a good email and a mistyped phone
+  leave `exactly_one` undecided.
 - `field_or` comes to its stand-in when the field is blank and isn't rejected, and is otherwise the
   same as `field`. So with the rule `price - discount (0 if blank) = total` on decimals with two
   places, a valid record that has a price and a total has the right total, to the cent.
@@ -299,18 +300,22 @@ Those verdicts are about the rule that you wrote:
 
 ### Where the proofs stop
 - The stack limits how deeply conditions can be nested. A depth of 10,000 is tested.
-- That the work grows in proportion to a rule's size, however it's nested, is only tested
-  (tests/growth.tests). `RuleSet.new` also searches a choice's options once for each test of it,
-  and once for each stand-in.
-- That a rule isn't evaluated again for each one that gives way to it is only tested. So is that the
-  order of the pairs in `gives_way` changes no verdict.
+- Nothing is proved about speed. It's tested that the work grows in proportion to a rule's size,
+  however its conditions are nested, and that a rule isn't evaluated again for each one that gives
+  way to it (tests/growth.tests). Three things cost more:
+  - Each failed rule that gives way also lists the fields that make the other pass. So 1,000 failures
+    that give way to a rule on 1,000 fields can list a million names.
+  - `field(name).plus(sum)` takes time in proportion to the sum. Build a long one with
+    `sum.plus(field(name))`.
+  - `RuleSet.new` searches a choice's options once for each test of it, and once for each stand-in.
+- That the order of the pairs in `gives_way` changes no verdict is only tested.
 - Which text counts as a number, a date or a time is up to Stet's parsers, and is only tested here,
   by examples.
-- The proof about `RuleSet.new` looks at a rule once it's built. That the rule still has every field
-  and stand-in that you gave it is only tested. So is which kinds a constant goes with, as `date(d)`
-  does with `:date`.
-- `amount` and `Limit.amount` are generic. They're proved for a Decimal with two places, and the
-  conversion that they rely on is proved for every number of places.
+- `RuleSet.new` is proved to find the mistakes in the rule that it's handed. That functions such as
+  `Rule.compare` hand it every field and stand-in that you wrote is only tested. So is which kinds a
+  constant goes with, as `date(d)` does with `:date`.
+- `amount` and `Limit.amount` are proved for a Decimal with two places. For other Decimals, only the
+  conversion that they rely on is proved.
 - A reason's sentence is only tested. It's made from the name and the reason alone, so it never sees
   the entry.
 - Which mistake and name a `DeclarationError` reports, its message, and the order of a report's
