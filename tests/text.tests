@@ -1,0 +1,81 @@
+// Worked examples of text that can be written in more than one way.
+
+import fieldrules {
+  Kind, Limits, Report, Rule, RuleSet, Verdict, Mistake, equals, field, field_or, text,
+}
+
+const fields: [(Text, Kind)] = [
+  ("payer", :text),
+  ("vat_id", :text),
+  ("requester", :choice(["ann", "bob"])),
+  ("approver", :text),
+  ("password", :text),
+  ("again", :text),
+]
+
+fn report_on(rule: Rule, entered: [(Text, Text)], limits: [(Text, Limits)] = []) -> Report {
+  RuleSet.new(fields, [("rule", rule)], limits).check(Map.of_pairs(entered))
+}
+
+fn verdict_on(rule: Rule, entered: [(Text, Text)]) -> Verdict {
+  report_on(rule, entered).verdicts["rule"]
+}
+
+fn mistake_in(rule: Rule) -> Mistake? {
+  _ = RuleSet.new(fields, [("rule", rule)]) catch e { return e.mistake }
+  none
+}
+
+fn vat_rule(payer: Str) -> Rule { Rule.required("vat_id").when(equals("payer", payer)) }
+
+test "spaces around free text or a constant don't get round a rule" {
+  rule = vat_rule(each("firm", " firm"))
+  expect verdict_on(rule, [("payer", each("firm ", " firm", "firm"))])
+    == :failed(["payer", "vat_id"])
+}
+
+test "case, a space inside and an invisible character all count" {
+  expect verdict_on(vat_rule("firm"), [("payer", each("Firm", "fi rm", "firm\u{200b}"))]) == :passed
+}
+
+test "a space can still take free text above its most" {
+  report =
+    report_on(vat_rule("firm"), [("payer", "firm ")], [("payer", Limits { most: :length(4) })])
+  expect report.reasons["payer"] == :above(:length(4))
+  expect report.verdicts["rule"] == :undecided(["payer"])
+}
+
+test "spaces don't make free text differ from a choice" {
+  rule = Rule.compare(field("requester"), :not_equal, field("approver"))
+  expect verdict_on(rule, [("requester", each("ann ", "ann")), ("approver", "ann ")])
+    == :failed(["requester", "approver"])
+  expect verdict_on(rule, [("requester", "ann"), ("approver", "bob ")]) == :passed
+}
+
+test "two free-text fields are compared exactly" {
+  rule = Rule.compare(field("password"), :equal, field("again"))
+  (password, again): (Text, Text) = each(("apple ", "apple"), ("caf\u{e9}", "cafe\u{301}"))
+  expect verdict_on(rule, [("password", password), ("again", again)])
+    == :failed(["password", "again"])
+  expect verdict_on(rule, [("password", password), ("again", password)]) == :passed
+}
+
+test "a stand-in is compared as its field's entry would be" {
+  differ = Rule.compare(field("requester"), :not_equal, field_or("approver", text("ann ")))
+  expect verdict_on(differ, [("requester", "ann")]) == :failed(["requester", "approver"])
+  same = Rule.compare(field("password"), :equal, field_or("again", text("apple")))
+  expect verdict_on(same, [("password", "apple ")]) == :failed(["password", "again"])
+}
+
+test "a choice's constant or stand-in can't have spaces around it" {
+  expect mistake_in(Rule.excluding(equals("requester", "ann ")))
+    == :impossible_value("requester", "ann ")
+  expect mistake_in(Rule.compare(field_or("requester", text("ann ")), :equal, field("approver")))
+    == :unfit_stand_in("requester")
+}
+
+test "two constants are compared exactly" {
+  expect mistake_in(
+    Rule.compare(text("caf\u{e9}"), :equal, text(each("caf\u{e9} ", "cafe\u{301}")))
+  ) == :always_fails
+}
