@@ -48,9 +48,9 @@ Where one of these compares two checks, both are given the same today.
   comparison's blank fields that have stand-ins.
 - A stand-in that doesn't fit is refused as `:unfit_stand_in(field)`. If its comparison has another
   mistake too, that one is reported instead.
-- Spaces around an entry are ignored, except in free text. Text and choices are compared exactly,
-  including their case.
-- Spaces around an option are ignored too, so a rule tests for the option `" firm"` as `"firm"`.
+- Two text constants are compared exactly.
+- Spaces around an option are ignored, so a rule tests for the option `" firm"` as `"firm"`. A
+  choice's constant or stand-in is refused if it has spaces around it.
 - A character that's invisible but isn't a space, such as U+200B, fills a field.
 - One comparison can't mix dates with times, since it would take days for seconds. A difference
   of times of day can be used beside moments, and the reverse, since both are seconds.

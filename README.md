@@ -155,6 +155,13 @@ give it can be the field's label on the form.
 declared, sides that can't be compared, text that a field can't hold, a stand-in that doesn't fit its
 field, or a rule that would fail with every field unknown.
 
+### Comparing text
+When free text is compared with a constant or a choice, the spaces around both are ignored. So
+`"firm "` equals `"firm"`, but `"Firm"` and `"fi rm"` don't.
+
+**Two free-text fields are compared exactly,** as a password and its confirmation need. So a trailing
+space gets round a rule that two such fields must differ. Make one of them a choice if that matters.
+
 ### Blank fields and stand-ins
 A blank field doesn't count as zero. Unless it has a stand-in, it makes `Rule.compare` pass whatever
 the other fields hold, so add `Rule.required` for one that matters. A password and its confirmation
@@ -193,6 +200,7 @@ This prints `see price, shipping, discount, total`. A failure that rests on a st
 blank field, since filling it might mend the record.
 
 - A stand-in works for every kind of field, in a rule's comparison or a condition's.
+- It's compared as its field's entry would be, and not as a constant.
 - It belongs to that one use of the field. Everywhere else the field is still blank, so `required`
   fails for it and a group doesn't count it. Another use can have a different stand-in, or none.
 - It's never used for a field that's invalid or rejected, even a blank one that's rejected.

@@ -3,7 +3,7 @@
 
 pub module
 
-part parts/entries, parts/limits, parts/reasons
+part parts/text, parts/entries, parts/limits, parts/reasons
 part parts/comparisons, parts/conditions, parts/rules, parts/mistakes
 part parts/meaning, parts/within, parts/intent, parts/well_formed, parts/lemmas
 part parts/laws, parts/limit_laws, parts/giving_way_laws
@@ -74,7 +74,7 @@ pub fn RuleSet.new(
   claim if succeeds { has_pairs(result.gives_way, gives_way) }
 
   form = form_of(fields, limits)
-  nothing_known: Entries = Map.of(form.keys(), name => (name, :unknown))
+  nothing_known: Entries = Map.of(form.keys(), name => (name, Slot { entry: :unknown }))
   var named_rules = Map<Text, Rule>()
   for at, (name, rule) in rules {
     invariant every each: Text {
@@ -328,7 +328,11 @@ fn read_record(
       declared.fault(entry, today)
     }
 
-    entries[name] = if reason is none { entry } else { :unknown }
+    entries[name] = Slot {
+      entry: if reason is none { entry } else { :unknown },
+      is_free_text: declared.kind is :text,
+    }
+
     if take reason is some(found) { reasons[name] = found }
   }
 
@@ -345,7 +349,8 @@ fn read_record(
 
     invariant every each: Text { reasons.has(each) == (entry_of(entries, each) is :unknown) }
 
-    entries[name] = :unknown
+    if form.has(name) { continue }
+    entries[name] = Slot { entry: :unknown }
     reasons[name] = :rejected
   }
 

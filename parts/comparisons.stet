@@ -27,9 +27,7 @@ pub type Relation = less | at_most | equal | not_equal | at_least | greater
 pub type Comparison { summands: List<Summand>, relation: Relation }
 
 pub fn field(name: Str) -> Term {
-  claim every entries: Entries {
-    quantity_of(result, entries) == quantity_in(entry_of(entries, name))
-  }
+  claim every entries: Entries { quantity_of(result, entries) == quantity_in(entries, name) }
 
   Term.single(:field(name, :absent))
 }
@@ -41,9 +39,9 @@ pub fn field_or(name: Str, stand_in: Term) -> Term {
   claim every entries: Entries {
     quantity_of(result, entries)
       == if is_blank(name, entries) and is_constant(stand_in) {
-        quantity_of(stand_in, entries)
+        with_source(quantity_of(stand_in, entries), source_of(entries, name))
       } else {
-        quantity_in(entry_of(entries, name))
+        quantity_in(entries, name)
       }
   }
 
@@ -52,7 +50,7 @@ pub fn field_or(name: Str, stand_in: Term) -> Term {
 
 pub fn text(value: Str) -> Term {
   claim every entries: Entries {
-    quantity_of(result, entries) is :text(held) and held == value
+    quantity_of(result, entries) is :text(held, :constant) and held == value
   }
 
   Term.single(:constant(:text(value), :text))
@@ -176,6 +174,13 @@ fn Operand.entry(self, entries: Entries) -> Entry {
   }
 }
 
+fn Operand.source(self, entries: Entries) -> Source {
+  match self {
+    :field(name, _) => source_of(entries, name)
+    :constant(_, _) => :constant
+  }
+}
+
 // A blank field with no stand-in makes a comparison false whatever the others hold, so it outranks
 // an unknown one.
 fn Comparison.truth(self, entries: Entries) -> Truth {
@@ -188,7 +193,9 @@ fn Comparison.truth(self, entries: Entries) -> Truth {
   if operands.has(:unknown) { return :unknown }
 
   holds = if operands is [:known(:text(left)), :known(:text(right))] {
-    (left == right) == (@relation is :equal)
+    left_source = @summands[0].operand.source(entries)
+    right_source = @summands[1].operand.source(entries)
+    are_same_text(left, left_source, right, right_source) == (@relation is :equal)
   } else {
     @relation.holds(@sign_of_total(entries))
   }

@@ -79,7 +79,7 @@ test "a sum can be larger than an Int" {
   expect verdict_on(:integer, rule, ["{Int.min_value()}"; 3]) == :failed(["a", "b", "c"])
 }
 
-test "text is compared exactly" {
+test "free text is compared exactly with free text" {
   same = Rule.compare(field("a"), :equal, field("b"))
   expect verdict_on(:text, same, ["sesame", "sesame"]) == :passed
   expect verdict_on(:text, same, ["sesame", each("Sesame", "sesame ")]) == :failed(["a", "b"])

@@ -52,7 +52,7 @@ pub fn compare(take left: Term, relation: Relation, right: Term) -> Condition {
 // True if the field, which holds text or a choice, has this value.
 pub fn equals(name: Str, value: Str) -> Condition {
   claim every entries: Entries {
-    outcome = outcome_of(quantity_in(entry_of(entries, name)), :equal, :text(value))
+    outcome = outcome_of(quantity_in(entries, name), :equal, :text(value, :constant))
     tests_for(truth_of(result, entries), :holds, outcome)
   }
 

@@ -3,7 +3,10 @@ const no = filled("left_out")
 const maybe = filled("mistyped")
 
 fn sample() -> Entries {
-  Map.of_pairs([("given", :known(:text("x"))), ("mistyped", :unknown)])
+  Map.of_pairs([
+    ("given", Slot { entry: :known(:text("x")) }),
+    ("mistyped", Slot { entry: :unknown }),
+  ])
 }
 
 fn finding(condition: Condition) -> (Truth, List<Text>) {

@@ -19,7 +19,10 @@ pub type Kind =
 type Entry = blank | unknown | known(Value)
 
 // A record's entries, by the names of their fields.
-type Entries = Map<Text, Entry>
+type Entries = Map<Text, Slot>
+
+// Even a blank field has to say whether it's free text, for its stand-ins to be compared that way.
+type Slot { entry: Entry, is_free_text: Bool = false }
 
 // A date is held as a number of days and a time as a number of seconds, so that they can be added
 // and compared like any other number.
@@ -108,7 +111,12 @@ fn Kind.parse(self, input: Str) -> Value? {
 }
 
 fn entry_of(entries: Entries, name: Str) -> Entry {
-  claim result == if entries.has(name) { entries[name] } else { :blank }
+  claim result == if entries.has(name) { entries[name].entry } else { :blank }
 
-  entries.get(name) else :blank
+  entries.get(name)?.entry else :blank
+}
+
+// Takes the name of a field that holds text.
+fn source_of(entries: Entries, name: Str) -> Source {
+  if entries.get(name) is some(slot) and slot.is_free_text { :free_text } else { :choice }
 }

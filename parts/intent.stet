@@ -5,14 +5,14 @@ part of fieldrules
 
 // What one side of a comparison comes to. A number is in parts of `one`. A sum that has text in it
 // is meaningless, and `RuleSet.new` refuses it.
-spec type Quantity = blank | unknown | text(Text) | number(Int) | meaningless
+spec type Quantity = blank | unknown | text(Text, Source) | number(Int) | meaningless
 
 spec fn quantity_of(term: Term, entries: Entries) -> Quantity {
   if has_operand(term.summands, entries, :blank) { return :blank }
   if has_operand(term.summands, entries, :unknown) { return :unknown }
   if are_numbers(term.summands, entries) { return :number(total_of(term.summands, entries)) }
   if term.summands is [only] and only.operand.entry(entries) is :known(:text(value)) {
-    return :text(value)
+    return :text(value, only.operand.source(entries))
   }
 
   :meaningless
@@ -27,13 +27,17 @@ spec fn are_numbers(summands: [Summand], entries: Entries) -> Bool {
   every summand in summands { summand.operand.entry(entries) is :known(:number(_)) }
 }
 
-spec fn quantity_in(entry: Entry) -> Quantity {
-  match entry {
+spec fn quantity_in(entries: Entries, name: Str) -> Quantity {
+  match entry_of(entries, name) {
     :blank => :blank
     :unknown => :unknown
-    :known(:text(value)) => :text(value)
+    :known(:text(value)) => :text(value, source_of(entries, name))
     :known(:number(value)) => :number(exact(value))
   }
+}
+
+spec fn with_source(quantity: Quantity, source: Source) -> Quantity {
+  if quantity is :text(value, _) { :text(value, source) } else { quantity }
 }
 
 spec fn added(left: Quantity, right: Quantity) -> Quantity {
@@ -57,8 +61,20 @@ spec fn outcome_of(left: Quantity, relation: Relation, right: Quantity) -> Outco
     (:blank, _) | (_, :blank) => :has_blank
     (:unknown, _) | (_, :unknown) => :has_unknown
     (:number(x), :number(y)) => if are_related(x, relation, y) { :holds } else { :is_broken }
-    (:text(x), :text(y)) if relation is :equal => if x == y { :holds } else { :is_broken }
-    (:text(x), :text(y)) if relation is :not_equal => if x != y { :holds } else { :is_broken }
+    (:text(x, from_x), :text(y, from_y)) if relation is :equal => if are_equal_texts(
+      x, from_x, y, from_y,
+    ) {
+      :holds
+    } else {
+      :is_broken
+    }
+    (:text(x, from_x), :text(y, from_y)) if relation is :not_equal => if are_equal_texts(
+      x, from_x, y, from_y,
+    ) {
+      :is_broken
+    } else {
+      :holds
+    }
     else => :incomparable
   }
 }

@@ -425,7 +425,7 @@ pub proof fn accepted_sides_are_comparable(
       and difference.summands[1].operand == right.summands[0].operand
 
     // So both sides come to text, which can be compared for equality.
-    prove quantity_of(left, entries) is :text(_) and quantity_of(right, entries) is :text(_)
+    prove quantity_of(left, entries) is :text(_, _) and quantity_of(right, entries) is :text(_, _)
   }
 }
 

@@ -46,11 +46,13 @@ spec fn is_satisfied(comparison: Comparison, entries: Entries) -> Bool {
   if comparison.summands is [left, right]
       and left.operand.entry(entries) is :known(:text(left_text))
       and right.operand.entry(entries) is :known(:text(right_text)) {
-    return if comparison.relation is :equal {
-      left_text == right_text
-    } else {
-      left_text != right_text
-    }
+    are_equal = are_equal_texts(
+      left_text,
+      left.operand.source(entries),
+      right_text,
+      right.operand.source(entries),
+    )
+    return if comparison.relation is :equal { are_equal } else { not are_equal }
   }
 
   total = total_of(comparison.summands, entries)
@@ -63,6 +65,19 @@ spec fn is_satisfied(comparison: Comparison, entries: Entries) -> Bool {
     :greater => total > 0
   }
 }
+
+// How it's written doesn't matter when a choice is compared with anything, or free text with a
+// constant.
+spec fn are_equal_texts(x: Str, from_x: Source, y: Str, from_y: Source) -> Bool {
+  match (from_x, from_y) {
+    (:choice, _) | (_, :choice) | (:free_text, :constant) | (:constant, :free_text) =>
+      read_alike(x, y)
+    else => x == y
+  }
+}
+
+// Whether they differ only in the spaces around them.
+spec fn read_alike(x: Str, y: Str) -> Bool { unicode.trim(x) == unicode.trim(y) }
 
 // The total is in parts of `one`.
 spec fn total_of(summands: [Summand], entries: Entries) -> Int {

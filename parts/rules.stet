@@ -38,11 +38,7 @@ pub fn Rule.compare(take left: Term, relation: Relation, right: Term) -> Rule {
 // The first must be strictly before the second, unless one is blank.
 pub fn Rule.precedes(first: Str, second: Str) -> Rule {
   claim every entries: Entries {
-    outcome = outcome_of(
-      quantity_in(entry_of(entries, first)),
-      :less,
-      quantity_in(entry_of(entries, second)),
-    )
+    outcome = outcome_of(quantity_in(entries, first), :less, quantity_in(entries, second))
     tests_for(truth_of(result.violation, entries), :is_broken, outcome)
   }
 

@@ -4,7 +4,9 @@ fn judge(rule: Rule, pattern: Str) -> Verdict {
   var entries = Entries()
   for at, mark in pattern.bytes {
     if mark == '-' { continue }
-    entries["abcd"[at..at + 1]] = if mark == 'x' { :known(:text("x")) } else { :unknown }
+    entries["abcd"[at..at + 1]] = Slot {
+      entry: if mark == 'x' { :known(:text("x")) } else { :unknown },
+    }
   }
 
   rule.verdict(entries)

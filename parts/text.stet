@@ -1,0 +1,21 @@
+// When two texts are the same.
+
+part of fieldrules
+
+import unicode
+
+// Where a text comes from. A stand-in has its field's source.
+type Source = free_text | choice | constant
+
+// Texts that people would take for the same have the same key.
+fn key_of(written: Str) -> Str { unicode.trim(written) }
+
+fn are_same_text(left: Str, left_source: Source, right: Str, right_source: Source) -> Bool {
+  claim result == are_equal_texts(left, left_source, right, right_source)
+
+  match (left_source, right_source) {
+    // A password mustn't match a confirmation that differs from it.
+    (:free_text, :free_text) | (:constant, :constant) => left == right
+    else => key_of(left) == key_of(right)
+  }
+}
