@@ -35,6 +35,8 @@ This prints `start is invalid` and `vat failed: see payer, vat_id`. The other tw
 undecided. Accept a record only if `report.is_valid()`, since one with no failed rule may still have
 invalid entries. demo/main.stet is a longer example, which `stet run demo/main.stet` builds and runs.
 
+Build a rule set once, and check many records with it. You can keep it in a `const`.
+
 ## Fields
 A record is a `Map<Text, Text>` of what was entered. A field is *blank* if it's missing or has only
 spaces, and *invalid* if its text doesn't fit its kind or is outside its limits. To make a field

@@ -11,9 +11,10 @@ part parts/laws, parts/limit_laws, parts/giving_way_laws
 import time
 
 // A record's fields and the rules between them. Build it once, and check many records with it.
+// It can be kept in a constant, so nothing in it may be a Frozen.
 pub type RuleSet { form: Form, rules: Map<Text, Rule>, gives_way: GivingWay }
   claim every _, rule in @rules { is_acceptable(rule, @form) }
-  claim every _, declared in @form { are_fit_limits(declared.limits, declared.kind.value) }
+  claim every _, declared in @form { are_fit_limits(declared.limits, declared.kind) }
   claim every name, other in @gives_way {
     @rules.has(name) and @rules.has(other) and not @gives_way.has(other)
   }
@@ -24,8 +25,7 @@ type Form = Map<Text, Field>
 // For the name of each rule that gives way, the name of the rule that it gives way to.
 type GivingWay = Map<Text, Text>
 
-// The kind is shared with the field's reasons, so that a check never copies a choice's options.
-type Field { kind: Frozen<Kind>, limits: Limits = Limits {} }
+type Field { kind: Kind, limits: Limits = Limits {} }
 
 pub data Report {
   // The fields that were treated as unknown. Each needs one complaint of its own.
@@ -252,7 +252,7 @@ fn form_without_limits(fields: [(Text, Kind)]) -> Form {
     }
 
     if form.has(name) { fail DeclarationError { name, mistake: :duplicate_field } }
-    form[name] = Field { kind: Frozen.of(kind) }
+    form[name] = Field { kind }
   }
 
   form
@@ -321,7 +321,7 @@ fn read_record(
 
     invariant every each: Text { reasons.has(each) == (entry_of(entries, each) is :unknown) }
 
-    entry = declared.kind.value.read(record.get(name) else "")
+    entry = declared.kind.read(record.get(name) else "")
     reason: Reason? = if rejected_names.has(name) {
       :rejected
     } else {

@@ -231,8 +231,7 @@ pub proof fn a_valid_record_has_its_dates_in_order(
       and time.Date.parse(unicode.trim(record.get(start) else "")) is some(first)
       and time.Date.parse(unicode.trim(record.get(end) else "")) is some(last) {
     spec entries = read_record(accepted.form, record, rejected, today).entries
-    prove accepted.form.get(start)?.kind.value == :date
-      and accepted.form.get(end)?.kind.value == :date
+    prove accepted.form.get(start)?.kind == :date and accepted.form.get(end)?.kind == :date
     prove entry_of(entries, start) == Kind.date.read(record.get(start) else "")
     prove entry_of(entries, end) == Kind.date.read(record.get(end) else "")
     prove entry_of(entries, start) is :known(:number(value))
@@ -278,7 +277,7 @@ pub proof fn a_valid_order_has_the_right_total(
       and cents_in(record, price) is some(charged)
       and cents_in(record, total) is some(due) {
     spec entries = read_record(accepted.form, record, rejected, today).entries
-    prove accepted.form.get(discount)?.kind.value == :decimal(2)
+    prove accepted.form.get(discount)?.kind == :decimal(2)
     prove entry_of(entries, price) == Kind.decimal(2).read(record.get(price) else "")
     prove entry_of(entries, discount) == Kind.decimal(2).read(record.get(discount) else "")
     prove entry_of(entries, total) == Kind.decimal(2).read(record.get(total) else "")

@@ -34,7 +34,7 @@ pub proof fn limits_refuse_just_what_is_outside(
 
   if RuleSet.new(fields, rules, limits, gives_way) returns accepted {
     prove accepted.form.get(name) is some(declared)
-      and declared.kind.value == kind
+      and declared.kind == kind
       and declared.limits == given
   }
 }

@@ -27,7 +27,7 @@ fn Field.fault(self, entry: Entry, today: time.Date?) -> Reason? {
 
   match entry {
     :blank => none
-    :unknown => :wrong_kind(@kind)
+    :unknown => :wrong_kind(Frozen.of(@kind))
     :known(value) => @limits.breach(value, today)
   }
 }

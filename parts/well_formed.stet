@@ -4,7 +4,7 @@ part of fieldrules
 
 // Whether the map has the kind of each declared field, and nothing else.
 spec fn is_form_of(form: Form, fields: [(Text, Kind)]) -> Bool {
-  (every (name, kind) in fields { form.get(name)?.kind.value == kind }) and every name, _ in form {
+  (every (name, kind) in fields { form.get(name)?.kind == kind }) and every name, _ in form {
     any (declared, _) in fields { declared == name }
   }
 }
@@ -102,7 +102,7 @@ spec fn can_hold(first: Operand, second: Operand, form: Form) -> Bool {
   if first is :field(name, _)
       and second is :constant(:text(value), _)
       and form.get(name) is some(declared) {
-    return declared.kind.value.read(value) == :known(:text(value))
+    return declared.kind.read(value) == :known(:text(value))
       and is_within(:text(value), declared.limits, none)
   }
 

@@ -57,7 +57,7 @@ spec fn entry_in(
 ) -> Entry {
   if rejected.has(name) { return :unknown }
   declared = form.get(name) else return :blank
-  after_limits(declared.kind.value.read(record.get(name) else ""), declared.limits, today)
+  after_limits(declared.kind.read(record.get(name) else ""), declared.limits, today)
 }
 
 // Whether the reason is true of an entry that isn't rejected, and no earlier reason is.
@@ -65,7 +65,7 @@ spec fn is_reason_for(reason: Reason, entry: Entry, declared: Field, today: time
   limits = declared.limits
   match reason {
     :rejected => false
-    :wrong_kind(kind) => entry is :unknown and kind.value == declared.kind.value
+    :wrong_kind(kind) => entry is :unknown and kind.value == declared.kind
     :needs_today => entry is :known(_) and lacks_today(limits, today)
     :below(given) => entry is :known(value)
       and not lacks_today(limits, today)
@@ -105,12 +105,7 @@ spec fn are_true_reasons(
       reason is :rejected
     } else {
       form.get(name) is some(declared)
-        and is_reason_for(
-          reason,
-          declared.kind.value.read(record.get(name) else ""),
-          declared,
-          today,
-        )
+        and is_reason_for(reason, declared.kind.read(record.get(name) else ""), declared, today)
     }
   }
 }
