@@ -68,6 +68,11 @@ fn Kind.read(self, input: Str) -> Entry {
   claim terminates
   claim (result is :blank) == entered.is_empty()
 
+  // An entry with a letter in it is never a known number.
+  claim if self is :integer | :decimal(_) and result is :known(_) {
+    every byte in entered.bytes { byte is '0'..='9' | '+' | '-' | '.' }
+  }
+
   // A known entry has exactly the value that the standard library reads, and an unknown one is one
   // that it can't read.
   claim result is :blank or match self {

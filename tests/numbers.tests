@@ -1,6 +1,8 @@
 // Which entries are read as numbers.
 
-import fieldrules { Report, Rule, RuleSet, field }
+import decimal
+import fieldrules { Kind, Report, Rule, RuleSet, field }
+import unicode
 
 fn report_on(price: Text) -> Report {
   RuleSet.new(
@@ -22,4 +24,22 @@ test "nor does it fit one with no places" {
 
 test "a decimal can have a sign, leading zeros or a bare point" {
   expect report_on(each("12.3", ".5", "5.", "+5", "-0", "007")).is_valid()
+}
+
+test "any number is valid, until a letter is put anywhere in it" (
+  units: i32,
+  places: decimal.Places,
+  drawn: Char,
+) {
+  kind: Kind = each(:integer, :decimal(places))
+  rules = RuleSet.new([("it", kind)], [])
+  written = decimal.text(units, if kind is :integer { 0 } else { places })
+  expect rules.check(Map.of_pairs([("it", written)])).is_valid()
+
+  for letter in (List.filled_by(128, code => Char(u8(code))) + [drawn]).filter(unicode.is_letter) {
+    for at in 0..=written.size {
+      slip = "{written[..at]}{letter}{written[at..]}"
+      expect rules.check(Map.of_pairs([("it", slip)])).invalid == ["it"]
+    }
+  }
 }
