@@ -32,6 +32,7 @@ Where one of these compares two checks, both are given the same today.
 13. The package never reads a clock.
 14. A rule and one that gives way to it are never both reported as failed.
 15. Giving way never changes whether a record is valid.
+16. An entry with a letter in it is never a known integer or decimal.
 
 ## Other rules
 - An invalid entry is neither present nor absent, since clearing it is a correction. So "exactly one

@@ -47,7 +47,7 @@ invalid because of a check of your own, name it: `rules.check(record, rejected: 
 | `:text` | Anything | `text("x")` |
 | `:choice(options)` | One of the options | `text("x")` |
 | `:integer` | `-12` | `number(12)` |
-| `:decimal(places)` | `12.50`, with at most that many places | `amount(d)` for a Decimal, or `number(12)` |
+| `:decimal(places)` | `12.50`, with at most that many places and no exponent | `amount(d)` for a Decimal, or `number(12)` |
 | `:date` | `2027-03-05` | `date(d)` |
 | `:time_of_day` | `09:30`, `09:30:15` | `time_of_day(t)` |
 | `:moment` | `2027-03-05T09:30:00+01:00` | `moment(m)` |

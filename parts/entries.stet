@@ -69,12 +69,10 @@ fn Kind.read(self, input: Str) -> Entry {
   claim (result is :blank) == entered.is_empty()
 
   // An entry with a letter in it is never a known number.
-  claim if self is :integer | :decimal(_) and result is :known(_) {
-    every byte in entered.bytes { byte is '0'..='9' | '+' | '-' | '.' }
-  }
+  claim if self is :integer | :decimal(_) and result is :known(_) { is_plain_number(entered) }
 
   // A known entry has exactly the value that the standard library reads, and an unknown one is one
-  // that it can't read.
+  // that it can't read, or a decimal with an exponent.
   claim result is :blank or match self {
     :text => result is :known(:text(kept)) and kept == input
     :choice(options) => if any option in options { unicode.trim(option) == entered } {
@@ -83,6 +81,7 @@ fn Kind.read(self, input: Str) -> Entry {
       result is :unknown
     }
     :integer => is_reading(result, entered.to_int(), 0)
+    :decimal(_) if not is_plain_number(entered) => result is :unknown
     :decimal(places) => is_reading(result, decimal.read_entered(entered, places), places)
     :date => is_reading(result, time.Date.parse(entered).map(day => Int(day.day_number())), 0)
     :time_of_day =>
@@ -108,7 +107,11 @@ fn Kind.parse(self, input: Str) -> Value? {
       none
     }
     :integer => :number(Number { whole: try input.to_int() })
-    :decimal(places) => :number(Number.from_units(try decimal.read_entered(input, places), places))
+    :decimal(places) => {
+      // The parser would take an exponent, and so read the slip 12e3 as 12,000.
+      if input.bytes.any(byte => byte is not '0'..='9' | '+' | '-' | '.') { return none }
+      :number(Number.from_units(try decimal.read_entered(input, places), places))
+    }
     :date => :number(Number.from_date(try time.Date.parse(input)))
     :time_of_day => :number(Number.from_time_of_day(try time.TimeOfDay.parse(input)))
     :moment => :number(Number.from_moment(try time.parse(input)))

@@ -99,6 +99,10 @@ spec fn is_reading(entry: Entry, units: Int?, places: decimal.Places) -> Bool {
   entry is :known(:number(value)) and exact(value) == count * 10.power(18 - places)
 }
 
+spec fn is_plain_number(entered: Str) -> Bool {
+  every byte in entered.bytes { byte is '0'..='9' | '+' | '-' | '.' }
+}
+
 // Whether a field is one of those that give the condition its truth.
 spec fn is_ground(condition: Condition, entries: Entries, name: Text) -> Bool {
   match condition {
