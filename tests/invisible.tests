@@ -65,3 +65,60 @@ test "a sentence doesn't list an invisible option" {
   report = report_on(Rule.required("payer"), [("payer", "frim")])
   expect report.reasons["payer"].sentence("payer") == `payer must be one of "guest".`
 }
+
+// The first and last code point of each run of White_Space or Default_Ignorable_Code_Point.
+const unseen: [(u32, u32)] = [
+  (0x9, 0xd),
+  (0x20, 0x20),
+  (0x85, 0x85),
+  (0xa0, 0xa0),
+  (0xad, 0xad),
+  (0x34f, 0x34f),
+  (0x61c, 0x61c),
+  (0x115f, 0x1160),
+  (0x1680, 0x1680),
+  (0x17b4, 0x17b5),
+  (0x180b, 0x180f),
+  (0x2000, 0x200f),
+  (0x2028, 0x202f),
+  (0x205f, 0x206f),
+  (0x3000, 0x3000),
+  (0x3164, 0x3164),
+  (0xfe00, 0xfe0f),
+  (0xfeff, 0xfeff),
+  (0xffa0, 0xffa0),
+  (0xfff0, 0xfff8),
+  (0x1bca0, 0x1bca3),
+  (0x1d173, 0x1d17a),
+  (0xe0000, 0xe0fff),
+]
+
+fn char_at(code: u32) -> Char { Char.of(code) else panic("no run is near the surrogates") }
+
+fn unseen_text(picks: [(u8, u32)]) -> Text {
+  var written = Text("")
+  for (run, offset) in picks {
+    (first, last) = unseen[run % unseen.size]
+    written.push_char(char_at(first + offset % (last - first + 1)))
+  }
+
+  written
+}
+
+test "any mix of spaces and invisible characters gives the report of a missing field" (
+  picks: List<(u8, u32)>,
+) {
+  for (name, _) in fields {
+    rule = Rule.required(name)
+    expect report_on(rule, [(name, unseen_text(picks))]) == report_on(rule, [])
+    expect report_on(rule, [(name, unseen_text(picks))], [name]) == report_on(rule, [], [name])
+  }
+}
+
+test "one other character among them is never blank" (picks: List<(u8, u32)>) {
+  rules = rule_set(Rule.required("email"))
+  around = unseen_text(picks)
+  for code in unseen.flat_map(((first, last)) => [first - 1, last + 1]) {
+    expect rules.check(Map.of_pairs([("email", "{around}{char_at(code)}{around}")])).is_valid()
+  }
+}
