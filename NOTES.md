@@ -33,6 +33,7 @@ Where one of these compares two checks, both are given the same today.
 14. A rule and one that gives way to it are never both reported as failed.
 15. Giving way never changes whether a record is valid.
 16. An entry with a letter in it is never a known integer or decimal.
+17. An entry of only spaces and invisible characters gives the same report as leaving the field out.
 
 ## Other rules
 - An invalid entry is neither present nor absent, since clearing it is a correction. So "exactly one
@@ -52,7 +53,8 @@ Where one of these compares two checks, both are given the same today.
 - Two text constants are compared exactly.
 - Spaces around an option are ignored, so a rule tests for the option `" firm"` as `"firm"`. A
   choice's constant or stand-in is refused if it has spaces around it.
-- A character that's invisible but isn't a space, such as U+200B, fills a field.
+- An option of only spaces and invisible characters is accepted, but entering it leaves the field
+  blank, and no sentence lists it. Testing a field for such text, or making it a stand-in, is refused.
 - One comparison can't mix dates with times, since it would take days for seconds. A difference
   of times of day can be used beside moments, and the reverse, since both are seconds.
 - A field that's listed twice in a group counts once.

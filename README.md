@@ -39,8 +39,13 @@ Build a rule set once, and check many records with it. You can keep it in a `con
 
 ## Fields
 A record is a `Map<Text, Text>` of what was entered. A field is *blank* if it's missing or has only
-spaces, and *invalid* if its text doesn't fit its kind or is outside its limits. To make a field
-invalid because of a check of your own, name it: `rules.check(record, rejected: ["email"])`.
+spaces and invisible characters, and *invalid* if its text doesn't fit its kind or is outside its
+limits. To make a field invalid because of a check of your own, name it:
+`rules.check(record, rejected: ["email"])`.
+
+The invisible characters are those that Unicode calls default ignorable, such as U+200B and U+FEFF.
+Beside anything visible they still count: they add to a length, make text differ, and make a number,
+a date or a time invalid.
 
 | Kind | Accepts | Its constants |
 |-|-|-|

@@ -66,7 +66,7 @@ fn Kind.read(self, input: Str) -> Entry {
 
   claim never panics
   claim terminates
-  claim (result is :blank) == entered.is_empty()
+  claim (result is :blank) == looks_empty(input)
 
   // An entry with a letter in it is never a known number.
   claim if self is :integer | :decimal(_) and result is :known(_) { is_plain_number(entered) }
@@ -89,11 +89,10 @@ fn Kind.read(self, input: Str) -> Entry {
     :moment => is_reading(result, time.parse(entered).map(at => at.micros()), 6)
   }
 
-  trimmed = unicode.trim(input)
-  if trimmed.is_empty() { return :blank }
+  if looks_empty(input) { return :blank }
 
   // Free text keeps its spaces, or a password would match a confirmation that differs from it.
-  value = @parse(if self is :text { input } else { trimmed }) else return :unknown
+  value = @parse(if self is :text { input } else { unicode.trim(input) }) else return :unknown
   :known(value)
 }
 

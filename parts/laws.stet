@@ -296,8 +296,8 @@ pub proof fn a_valid_order_has_the_right_total(
 }
 
 spec fn cents_in(record: Map<Text, Text>, name: Text) -> Int? {
-  entered = unicode.trim(record.get(name) else "")
-  if entered.is_empty() { none } else { decimal.read_entered(entered, 2) }
+  entered = record.get(name) else ""
+  if looks_empty(entered) { none } else { decimal.read_entered(unicode.trim(entered), 2) }
 }
 
 // A stand-in is accepted just when it's one constant, and the field could be compared with it for

@@ -47,8 +47,8 @@ fn Kind.wanted(self) -> Text {
   match self {
     :text => "text"
     :choice(options) => {
-      // An option that has only spaces is entered by leaving the field blank.
-      listed = options.filter(option => not unicode.trim(option).is_empty())
+      // An option that looks empty is entered by leaving the field blank.
+      listed = options.filter(option => not looks_empty(option))
       if listed.is_empty() { return "left blank" }
       "one of {listed.map(option => "\"{unicode.trim(option)}\"").join(", ")}"
     }

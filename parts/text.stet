@@ -1,4 +1,4 @@
-// When two texts are the same.
+// When a text is blank, and when two are the same.
 
 part of fieldrules
 
@@ -6,6 +6,11 @@ import unicode
 
 // Where a text comes from. A stand-in has its field's source.
 type Source = free_text | choice | constant
+
+// Whether it has only spaces and invisible characters. `Str.is_blank` knows just a few of those.
+fn looks_empty(written: Str) -> Bool {
+  written.chars.all(c => c.is_space() or unicode.is_default_ignorable(c))
+}
 
 // Texts that people would take for the same have the same key.
 fn key_of(written: Str) -> Str { unicode.trim(written) }
