@@ -1,7 +1,8 @@
 // Worked examples of text that can be written in more than one way.
 
 import fieldrules {
-  Kind, Limits, Report, Rule, RuleSet, Verdict, Mistake, equals, field, field_or, text,
+  DeclarationError, Kind, Limits, Report, Rule, RuleSet, Verdict, Mistake, equals, field, field_or,
+  text,
 }
 
 const fields: [(Text, Kind)] = [
@@ -78,4 +79,35 @@ test "two constants are compared exactly" {
   expect mistake_in(
     Rule.compare(text("caf\u{e9}"), :equal, text(each("caf\u{e9} ", "cafe\u{301}")))
   ) == :always_fails
+}
+
+const zurich: List<Text> = ["Z\u{fc}rich", "Zu\u{308}rich"]
+
+fn canton_report(city: Kind, constant: Str, entered: Text) -> Report {
+  rule = Rule.required("canton").when(equals("city", constant))
+  RuleSet.new([("city", city), ("canton", :text)], [("rule", rule)])
+    .check(Map.of_pairs([("city", entered)]))
+}
+
+test "either spelling will do in an option, a constant and an entry" {
+  city: Kind = each(:choice([each(zurich), "Bern"]), :text)
+  report = canton_report(city, each(zurich), each(zurich))
+  expect report.invalid == [] and report.verdicts["rule"] == :failed(["city", "canton"])
+}
+
+test "a choice still minds accents, case and full-width letters" {
+  entered: Text = each("Zurich", "z\u{fc}rich", "\u{ff22}ern")
+  city: Kind = :choice([each(zurich), "Bern"])
+  expect canton_report(city, "Bern", entered).reasons["city"] is :wrong_kind(kind)
+    and kind.value == city
+}
+
+test "a length counts the code points as they're written" {
+  limits: [(Text, Limits)] = [("payer", Limits { most: :length(6) })]
+  expect report_on(vat_rule("firm"), [("payer", zurich[0])], limits).is_valid()
+  expect report_on(vat_rule("firm"), [("payer", zurich[1])], limits).invalid == ["payer"]
+  expect report_on(vat_rule(each(zurich[1], "firm   ")), [], limits) fails DeclarationError {
+    name: "rule",
+    mistake: :impossible_value("payer", _),
+  }
 }
