@@ -1,14 +1,34 @@
 // Writes a few words in generated ways, and compares them from every source that text can have. The
-// model knows which word each side is, so it never trims anything.
+// model knows which word each side is, so it never trims or normalizes anything.
 
 import fieldrules { Kind, Rule, RuleSet, Term, compare, field, field_or, text }
 
-// No two of these are the same word.
-table Word       | spelling: Str {
-  plain          | "firm"
-  capital        | "Firm"
-  split          | "fi rm"
-  with_invisible | "firm\u{200b}"
+// A word's spellings are canonically equivalent, and those of different words aren't.
+type Word =
+  | plain
+  | capital
+  | split
+  | with_invisible
+  | with_ligature
+  | accented
+  | two_marks
+  | angstrom
+  | kelvin
+  | hangul
+
+fn Word.spellings(self) -> List<Text> {
+  match self {
+    :plain => ["firm"]
+    :capital => ["Firm"]
+    :split => ["fi rm"]
+    :with_invisible => ["firm\u{200b}"]
+    :with_ligature => ["\u{fb01}rm"]
+    :accented => ["f\u{ed}rm", "fi\u{301}rm", "fi\u{341}rm"]
+    :two_marks => ["\u{1ec7}", "e\u{323}\u{302}", "e\u{302}\u{323}", "\u{ea}\u{323}"]
+    :angstrom => ["\u{c5}", "\u{212b}", "A\u{30a}"]
+    :kelvin => ["K", "\u{212a}"]
+    :hangul => ["\u{d55c}", "\u{d558}\u{11ab}", "\u{1112}\u{1161}\u{11ab}"]
+  }
 }
 
 table Gap  | spaces: Str {
@@ -18,9 +38,12 @@ table Gap  | spaces: Str {
   wide     | "\u{a0}\u{2000}\u{3000}"
 }
 
-type Writing { before: Gap, after: Gap }
+type Writing { before: Gap, spelling: u8, after: Gap }
 
-fn Writing.of(self, word: Word) -> Text { "{@before.spaces}{word.spelling}{@after.spaces}" }
+fn Writing.of(self, word: Word) -> Text {
+  spellings = word.spellings()
+  "{@before.spaces}{spellings[@spelling % spellings.size]}{@after.spaces}"
+}
 
 type Source = free_text | free_text_stand_in | choice | choice_stand_in | constant
 
