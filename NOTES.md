@@ -34,6 +34,8 @@ Where one of these compares two checks, both are given the same today.
 15. Giving way never changes whether a record is valid.
 16. An entry with a letter in it is never a known integer or decimal.
 17. An entry of only spaces and invisible characters gives the same report as leaving the field out.
+18. While an entry stays within its limits, spaces around it or an equivalent spelling change no
+    verdict, except through a comparison of two free-text fields.
 
 ## Other rules
 - An invalid entry is neither present nor absent, since clearing it is a correction. So "exactly one
@@ -51,6 +53,8 @@ Where one of these compares two checks, both are given the same today.
 - A stand-in that doesn't fit is refused as `:unfit_stand_in(field)`. If its comparison has another
   mistake too, that one is reported instead.
 - Two text constants are compared exactly.
+- A free-text field's constant or stand-in has to be within the field's lengths as it's written, even
+  if other spaces or another spelling would bring it within them.
 - Spaces around an option are ignored, so a rule tests for the option `" firm"` as `"firm"`. A
   choice's constant or stand-in is refused if it has spaces around it.
 - An option of only spaces and invisible characters is accepted, but entering it leaves the field

@@ -163,11 +163,14 @@ declared, sides that can't be compared, text that a field can't hold, a stand-in
 field, or a rule that would fail with every field unknown.
 
 ### Comparing text
-When free text is compared with a constant or a choice, the spaces around both are ignored. So
-`"firm "` equals `"firm"`, but `"Firm"` and `"fi rm"` don't.
+When an entry is matched to an option, a choice is compared with anything, or free text is compared
+with a constant, the spaces around both are ignored, and spellings that Unicode calls canonically
+equivalent are equal. So `"firm "` equals `"firm"`, and "ü" equals "u" followed by U+0308. Case still
+matters, as do spaces inside the text, and a full-width letter differs from a plain one.
 
 **Two free-text fields are compared exactly,** as a password and its confirmation need. So a trailing
-space gets round a rule that two such fields must differ. Make one of them a choice if that matters.
+space or another spelling gets round a rule that two such fields must differ. Make one of them a
+choice if that matters.
 
 ### Blank fields and stand-ins
 A blank field doesn't count as zero. Unless it has a stand-in, it makes `Rule.compare` pass whatever

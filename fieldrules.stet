@@ -25,7 +25,25 @@ type Form = Map<Text, Field>
 // For the name of each rule that gives way, the name of the rule that it gives way to.
 type GivingWay = Map<Text, Text>
 
-type Field { kind: Kind, limits: Limits = Limits {} }
+type Field { kind: Kind, option_keys: Set<Text>, limits: Limits = Limits {} }
+  claim if @kind is :choice(options) {
+    every key: Text {
+      @option_keys.has(key) == any option in options { key_of(option) == key }
+    }
+  }
+
+fn Field.new(kind: Kind) -> Field {
+  claim result.kind == kind and result.limits == Limits {}
+
+  Field {
+    kind,
+    option_keys: if kind is :choice(options) {
+      Set.of(options.map(option => key_of(option)))
+    } else {
+      Set()
+    },
+  }
+}
 
 pub data Report {
   // The fields that were treated as unknown. Each needs one complaint of its own.
@@ -252,7 +270,7 @@ fn form_without_limits(fields: [(Text, Kind)]) -> Form {
     }
 
     if form.has(name) { fail DeclarationError { name, mistake: :duplicate_field } }
-    form[name] = Field { kind }
+    form[name] = Field.new(kind)
   }
 
   form
@@ -321,7 +339,7 @@ fn read_record(
 
     invariant every each: Text { reasons.has(each) == (entry_of(entries, each) is :unknown) }
 
-    entry = declared.kind.read(record.get(name) else "")
+    entry = declared.read(record.get(name) else "")
     reason: Reason? = if rejected_names.has(name) {
       :rejected
     } else {

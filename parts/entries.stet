@@ -75,7 +75,7 @@ fn Kind.read(self, input: Str) -> Entry {
   // that it can't read, or a decimal with an exponent.
   claim result is :blank or match self {
     :text => result is :known(:text(kept)) and kept == input
-    :choice(options) => if any option in options { unicode.trim(option) == entered } {
+    :choice(options) => if any option in options { read_alike(option, input) } {
       result is :known(:text(chosen)) and chosen == entered
     } else {
       result is :unknown
@@ -90,31 +90,38 @@ fn Kind.read(self, input: Str) -> Entry {
   }
 
   if looks_empty(input) { return :blank }
-
-  // Free text keeps its spaces, or a password would match a confirmation that differs from it.
-  value = @parse(if self is :text { input } else { unicode.trim(input) }) else return :unknown
+  value = @parse(input) else return :unknown
   :known(value)
 }
 
 fn Kind.parse(self, input: Str) -> Value? {
+  trimmed = unicode.trim(input)
   match self {
+    // Free text keeps its spaces, or a password would match a confirmation that differs from it.
     :text => :text(input)
-    // The entry has lost the spaces around it, so an option that kept its own could never match.
-    :choice(options) => if options.any(option => unicode.trim(option) == input) {
-      :text(input)
+    :choice(options) => if options.any(option => key_of(option) == key_of(input)) {
+      :text(trimmed)
     } else {
       none
     }
-    :integer => :number(Number { whole: try input.to_int() })
+    :integer => :number(Number { whole: try trimmed.to_int() })
     :decimal(places) => {
       // The parser would take an exponent, and so read the slip 12e3 as 12,000.
-      if input.bytes.any(byte => byte is not '0'..='9' | '+' | '-' | '.') { return none }
-      :number(Number.from_units(try decimal.read_entered(input, places), places))
+      if trimmed.bytes.any(byte => byte is not '0'..='9' | '+' | '-' | '.') { return none }
+      :number(Number.from_units(try decimal.read_entered(trimmed, places), places))
     }
-    :date => :number(Number.from_date(try time.Date.parse(input)))
-    :time_of_day => :number(Number.from_time_of_day(try time.TimeOfDay.parse(input)))
-    :moment => :number(Number.from_moment(try time.parse(input)))
+    :date => :number(Number.from_date(try time.Date.parse(trimmed)))
+    :time_of_day => :number(Number.from_time_of_day(try time.TimeOfDay.parse(trimmed)))
+    :moment => :number(Number.from_moment(try time.parse(trimmed)))
   }
+}
+
+// Reads an entry as the field's kind does, without working out the key of every option again.
+fn Field.read(self, input: Str) -> Entry {
+  claim result == @kind.read(input)
+
+  if @kind is not :choice(_) or looks_empty(input) { return @kind.read(input) }
+  if @option_keys.has(key_of(input)) { :known(:text(unicode.trim(input))) } else { :unknown }
 }
 
 fn entry_of(entries: Entries, name: Str) -> Entry {

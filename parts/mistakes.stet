@@ -139,7 +139,7 @@ fn Comparison.mistake(self, form: Form) -> Mistake? {
 
 // Whether entering the text is valid, and gives that same text.
 fn Field.can_hold(self, value: Text) -> Bool {
-  entry = @kind.read(value)
+  entry = @read(value)
   entry == :known(:text(value)) and @fault(entry, today: none) is none
 }
 

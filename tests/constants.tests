@@ -14,6 +14,7 @@ fn booking_rules() -> RuleSet {
       ("start", :date),
       ("end", :date),
       ("payer", :choice(["guest", "firm"])),
+      ("city", :choice(["Zu\u{308}rich"])),
       ("vat_id", :text),
       ("guests", :integer),
       ("price", :decimal(2)),
@@ -56,14 +57,23 @@ test "a rule set in a constant has its choices, limits and giving way" {
   expect report.reasons["payer"].sentence("payer") == `payer must be one of "guest", "firm".`
 }
 
-const names = ["start", "end", "payer", "vat_id", "guests", "price", "arrival", "booked"]
+const names = ["start", "end", "payer", "city", "vat_id", "guests", "price", "arrival", "booked"]
 
 const inputs = [
-  "", "2026-12-31", "2027-03-05", "2027-03-06", "firm ", "0", "7", "09:30", "2027-01-06T09:00:00Z",
+  "",
+  "2026-12-31",
+  "2027-03-05",
+  "2027-03-06",
+  "firm ",
+  "Z\u{fc}rich",
+  "0",
+  "7",
+  "09:30",
+  "2027-01-06T09:00:00Z",
 ]
 
 test "it gives the same reports as one that's built as the program runs" (
-  picks: [u8; 8],
+  picks: [u8; names.size],
   today: time.Date?,
 ) {
   var record = Map<Text, Text>()
