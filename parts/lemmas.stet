@@ -2,6 +2,8 @@
 
 part of fieldrules
 
+import unicode/forms
+
 // A condition that's true or false stays so in any record that agrees on its grounds.
 proof fn grounds_are_enough(condition: Condition, entries: Entries, other: Entries) {
   require truth_of(condition, entries) is not :unknown
@@ -252,4 +254,25 @@ proof fn failing_with_nothing_known(rule: Rule, form: Form, nothing_known: Entri
       grounds_are_enough(rule.violation, nothing_known, other)
     }
   }
+}
+
+// Equivalent texts have the same decomposition, which is no shorter than one, and not far longer
+// than the other.
+proof fn equivalents_are_near_in_length(x: Str, y: Str) {
+  claim if unicode.nfc_spec(x) == unicode.nfc_spec(y) {
+    x.char_count() <= max_decomposition * y.char_count()
+  }
+
+  forms.form_matches_spec(:nfc, x)
+  forms.form_matches_spec(:nfc, y)
+  forms.same_form_iff_equivalent(:nfc, x, y)
+  size_of_decomposition(utf8_chars(x))
+  size_of_decomposition(utf8_chars(y))
+  utf8_chars_size(x)
+  utf8_chars_size(y)
+}
+
+proof fn size_of_decomposition(chars: [Int]) {
+  claim forms.normalize_spec(:nfd, chars).size >= chars.size
+  claim forms.normalize_spec(:nfd, chars).size <= max_decomposition * chars.size
 }

@@ -21,6 +21,20 @@ fn are_same_text(left: Str, left_source: Source, right: Str, right_source: Sourc
   match (left_source, right_source) {
     // A password mustn't match a confirmation that differs from it.
     (:free_text, :free_text) | (:constant, :constant) => left == right
-    else => key_of(left) == key_of(right)
+    else =>
+      could_be_equivalent(unicode.trim(left), unicode.trim(right)) and key_of(left) == key_of(right)
   }
+}
+
+// No character decomposes into more than this many. The bound is loose, so that it can be proved.
+const max_decomposition = 32
+
+// This saves normalizing a huge entry once for each short text that it's compared with.
+fn could_be_equivalent(left: Str, right: Str) -> Bool {
+  claim result or unicode.nfc_spec(left) != unicode.nfc_spec(right)
+
+  proof equivalents_are_near_in_length(left, right)
+  proof equivalents_are_near_in_length(right, left)
+  (a, b) = (left.char_count(), right.char_count())
+  max(a, b) <= max_decomposition * min(a, b)
 }

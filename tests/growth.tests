@@ -2,7 +2,7 @@
 // time in steps, so the limit is the same on any machine.
 
 import fieldrules {
-  Condition, Kind, Rule, RuleSet, all_of, any_of, blank, compare, field, filled, number,
+  Condition, Kind, Rule, RuleSet, all_of, any_of, blank, compare, equals, field, filled, number,
 }
 import tasks
 
@@ -69,4 +69,11 @@ test "a large rule isn't evaluated again for each rule that gives way to it" {
   })
 
   expect names[1..].all(name => report.verdicts[name] == :failed([name, "field 0"]))
+}
+
+test "a huge entry isn't normalized for each constant that it's compared with" {
+  tests = List.filled_by(100, at => equals("city", "city {at}"))
+  rules = RuleSet.new([("city", :text)], [("rule", Rule.excluding(any_of(tests)))])
+  record = Map<Text, Text>.of_pairs([("city", "a" + "\u{301}\u{323}".repeat(10_000))])
+  expect tasks.isolated(limits: limits, () => rules.check(record)).is_valid()
 }
