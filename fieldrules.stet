@@ -25,10 +25,12 @@ type Form = Map<Text, Field>
 // For the name of each rule that gives way, the name of the rule that it gives way to.
 type GivingWay = Map<Text, Text>
 
+// A choice keeps the keys of its options, so that a check only has to normalize the entry.
 type Field { kind: Kind, option_keys: Set<Text>, limits: Limits = Limits {} }
   claim if @kind is :choice(options) {
     every key: Text {
-      @option_keys.has(key) == any option in options { key_of(option) == key }
+      @option_keys.has(key)
+        == any option in options { unicode.nfc_spec(unicode.trim(option)) == key.bytes }
     }
   }
 
@@ -315,6 +317,7 @@ fn read_record(
   today: time.Date?,
 ) -> Reading {
   claim fit_their_kinds(result.entries, form)
+  claim every name: Text { source_of(result.entries, name) == source_in(form, name) }
   claim every name: Text {
     entry_of(result.entries, name) == entry_in(form, record, rejected, today, name)
   }
@@ -338,6 +341,9 @@ fn read_record(
     }
 
     invariant every each: Text { reasons.has(each) == (entry_of(entries, each) is :unknown) }
+    invariant every each: Text {
+      _rest.has(each) or source_of(entries, each) == source_in(form, each)
+    }
 
     entry = declared.read(record.get(name) else "")
     reason: Reason? = if rejected_names.has(name) {
@@ -366,6 +372,7 @@ fn read_record(
     }
 
     invariant every each: Text { reasons.has(each) == (entry_of(entries, each) is :unknown) }
+    invariant every each: Text { source_of(entries, each) == source_in(form, each) }
 
     if form.has(name) { continue }
     entries[name] = Slot { entry: :unknown }

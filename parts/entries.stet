@@ -61,12 +61,11 @@ fn Number.from_moment(value: Moment) -> Number {
   Number.from_units(value.micros(), 6)
 }
 
-fn Kind.read(self, input: Str) -> Entry {
+// What an entry comes to in a field of this kind.
+spec fn Kind.read(self, input: Str) -> Entry {
   spec entered = unicode.trim(input)
 
-  claim never panics
-  claim terminates
-  claim (result is :blank) == looks_empty(input)
+  claim (result is :blank) == looks_empty(entered)
 
   // An entry with a letter in it is never a known number.
   claim if self is :integer | :decimal(_) and result is :known(_) { is_plain_number(entered) }
@@ -89,21 +88,32 @@ fn Kind.read(self, input: Str) -> Entry {
     :moment => is_reading(result, time.parse(entered).map(at => at.micros()), 6)
   }
 
-  if looks_empty(input) { return :blank }
-  value = @parse(input) else return :unknown
+  if looks_empty(unicode.trim(input)) { return :blank }
+  if self is :choice(options) and not any option in options { read_alike(option, input) } {
+    return :unknown
+  }
+
+  if @parse(input) is some(value) { :known(value) } else { :unknown }
+}
+
+fn Field.read(self, input: Str) -> Entry {
+  claim never panics
+  claim terminates
+  claim result == @kind.read(input)
+
+  if looks_empty(unicode.trim(input)) { return :blank }
+  if @kind is :choice(_) and not @option_keys.has(key_of(input)) { return :unknown }
+  value = @kind.parse(input) else return :unknown
   :known(value)
 }
 
+// For a choice, the input has to be one of its options.
 fn Kind.parse(self, input: Str) -> Value? {
   trimmed = unicode.trim(input)
   match self {
     // Free text keeps its spaces, or a password would match a confirmation that differs from it.
     :text => :text(input)
-    :choice(options) => if options.any(option => key_of(option) == key_of(input)) {
-      :text(trimmed)
-    } else {
-      none
-    }
+    :choice(_) => :text(trimmed)
     :integer => :number(Number { whole: try trimmed.to_int() })
     :decimal(places) => {
       // The parser would take an exponent, and so read the slip 12e3 as 12,000.
@@ -114,14 +124,6 @@ fn Kind.parse(self, input: Str) -> Value? {
     :time_of_day => :number(Number.from_time_of_day(try time.TimeOfDay.parse(trimmed)))
     :moment => :number(Number.from_moment(try time.parse(trimmed)))
   }
-}
-
-// Reads an entry as the field's kind does, without working out the key of every option again.
-fn Field.read(self, input: Str) -> Entry {
-  claim result == @kind.read(input)
-
-  if @kind is not :choice(_) or looks_empty(input) { return @kind.read(input) }
-  if @option_keys.has(key_of(input)) { :known(:text(unicode.trim(input))) } else { :unknown }
 }
 
 fn entry_of(entries: Entries, name: Str) -> Entry {

@@ -232,6 +232,8 @@ pub proof fn a_valid_record_has_its_dates_in_order(
       and time.Date.parse(unicode.trim(record.get(end) else "")) is some(last) {
     spec entries = read_record(accepted.form, record, rejected, today).entries
     prove accepted.form.get(start)?.kind == :date and accepted.form.get(end)?.kind == :date
+    a_date_is_visible(unicode.trim(record.get(start) else ""))
+    a_date_is_visible(unicode.trim(record.get(end) else ""))
     prove entry_of(entries, start) == Kind.date.read(record.get(start) else "")
     prove entry_of(entries, end) == Kind.date.read(record.get(end) else "")
     prove entry_of(entries, start) is :known(:number(value))
@@ -296,8 +298,8 @@ pub proof fn a_valid_order_has_the_right_total(
 }
 
 spec fn cents_in(record: Map<Text, Text>, name: Text) -> Int? {
-  entered = record.get(name) else ""
-  if looks_empty(entered) { none } else { decimal.read_entered(unicode.trim(entered), 2) }
+  entered = unicode.trim(record.get(name) else "")
+  if looks_empty(entered) { none } else { decimal.read_entered(entered, 2) }
 }
 
 // A stand-in is accepted just when it's one constant, and the field could be compared with it for

@@ -4,11 +4,16 @@ part of fieldrules
 
 import unicode/forms
 
+spec fn agree_on(name: Text, entries: Entries, other: Entries) -> Bool {
+  entry_of(other, name) == entry_of(entries, name)
+    and source_of(other, name) == source_of(entries, name)
+}
+
 // A condition that's true or false stays so in any record that agrees on its grounds.
 proof fn grounds_are_enough(condition: Condition, entries: Entries, other: Entries) {
   require truth_of(condition, entries) is not :unknown
   require every name: Text {
-    if is_ground(condition, entries, name) { entry_of(other, name) == entry_of(entries, name) }
+    if is_ground(condition, entries, name) { agree_on(name, entries, other) }
   }
 
   claim truth_of(condition, other) == truth_of(condition, entries)
@@ -36,7 +41,7 @@ proof fn grounds_are_enough(condition: Condition, entries: Entries, other: Entri
 proof fn known_grounds_are_enough(condition: Condition, entries: Entries, other: Entries) {
   require every name: Text {
     if is_ground(condition, entries, name) and entry_of(entries, name) is not :unknown {
-      entry_of(other, name) == entry_of(entries, name)
+      agree_on(name, entries, other)
     }
   }
 
@@ -45,7 +50,7 @@ proof fn known_grounds_are_enough(condition: Condition, entries: Entries, other:
 
   if truth_of(condition, entries) is not :unknown {
     prove every name: Text {
-      if is_ground(condition, entries, name) { entry_of(other, name) == entry_of(entries, name) }
+      if is_ground(condition, entries, name) { agree_on(name, entries, other) }
     } by {
       grounds_match_truth(condition, entries, name)
     }
@@ -56,7 +61,7 @@ proof fn known_grounds_are_enough(condition: Condition, entries: Entries, other:
 
 // A condition has the same truth and grounds in two records whose entries all agree.
 proof fn only_entries_matter(condition: Condition, entries: Entries, other: Entries) {
-  require every name: Text { entry_of(other, name) == entry_of(entries, name) }
+  require every name: Text { agree_on(name, entries, other) }
 
   claim truth_of(condition, other) == truth_of(condition, entries)
   claim every name: Text {
@@ -275,4 +280,8 @@ proof fn equivalents_are_near_in_length(x: Str, y: Str) {
 proof fn size_of_decomposition(chars: [Int]) {
   claim forms.normalize_spec(:nfd, chars).size >= chars.size
   claim forms.normalize_spec(:nfd, chars).size <= max_decomposition * chars.size
+}
+
+proof fn a_date_is_visible(entered: Str) {
+  claim if time.Date.parse(entered) is not none { not looks_empty(entered) }
 }

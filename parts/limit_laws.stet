@@ -163,7 +163,7 @@ pub proof fn a_valid_record_has_text_of_the_right_length(
   claim if RuleSet.new(fields, rules, limits, gives_way) returns accepted
       and accepted.check(record, rejected, today).is_valid()
       and record.get(name) is some(entered)
-      and not looks_empty(entered) {
+      and not looks_empty(unicode.trim(entered)) {
     shortest <= entered.char_count() <= longest
   }
 }

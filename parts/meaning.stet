@@ -79,7 +79,7 @@ spec fn are_equal_texts(x: Str, from_x: Source, y: Str, from_y: Source) -> Bool 
 // Whether they differ only in the spaces around them, and in spellings that are canonically
 // equivalent.
 spec fn read_alike(x: Str, y: Str) -> Bool {
-  unicode.nfc(unicode.trim(x)) == unicode.nfc(unicode.trim(y))
+  unicode.nfc_spec(unicode.trim(x)) == unicode.nfc_spec(unicode.trim(y))
 }
 
 // The total is in parts of `one`.

@@ -60,6 +60,11 @@ spec fn entry_in(
   after_limits(declared.kind.read(record.get(name) else ""), declared.limits, today)
 }
 
+// How a field's text is compared, whatever the record holds.
+spec fn source_in(form: Form, name: Text) -> Source {
+  if form.get(name) is some(declared) and declared.kind is :text { :free_text } else { :choice }
+}
+
 // Whether the reason is true of an entry that isn't rejected, and no earlier reason is.
 spec fn is_reason_for(reason: Reason, entry: Entry, declared: Field, today: time.Date?) -> Bool {
   limits = declared.limits
