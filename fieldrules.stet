@@ -6,7 +6,7 @@ pub module
 part parts/text, parts/entries, parts/limits, parts/reasons
 part parts/comparisons, parts/conditions, parts/rules, parts/mistakes
 part parts/meaning, parts/within, parts/intent, parts/well_formed, parts/lemmas
-part parts/laws, parts/limit_laws, parts/giving_way_laws
+part parts/laws, parts/limit_laws, parts/giving_way_laws, parts/text_laws
 
 import time
 

@@ -1,0 +1,188 @@
+// The package's promises about how an entry is written, stated on what `check` returns.
+
+part of fieldrules
+
+// While an entry stays within its limits, other spaces around it or an equivalent spelling change
+// no verdict, except through a comparison of two free-text fields.
+pub proof fn rewriting_an_entry_changes_no_verdict(
+  rules: RuleSet,
+  rule: Text,
+  record: Map<Text, Text>,
+  rewritten: Map<Text, Text>,
+  rejected: [Text],
+  today: time.Date?,
+  name: Text,
+) {
+  require rules.rules.has(rule), rules.form.has(name)
+  require every each: Text { each == name or rewritten.get(each) == record.get(each) }
+  require is_rewriting(
+    record.get(name) else "",
+    rewritten.get(name) else "",
+    rules.form[name],
+    today,
+  )
+
+  spec violation = rules.rules[rule].violation
+
+  // That of the rule that it gives way to, or else its own again.
+  spec first = rules.rules[rules.gives_way.get(rule) else rule].violation
+
+  require not compares_exactly(violation, rules.form, name)
+  require not compares_exactly(first, rules.form, name)
+
+  claim rules.check(record, rejected, today).verdicts.get(rule) is some(before)
+    and rules.check(rewritten, rejected, today).verdicts.get(rule) is some(after)
+    and are_alike(before, after)
+
+  if read_record(rules.form, record, rejected, today) returns Reading { entries, .. }
+      and read_record(rules.form, rewritten, rejected, today) returns Reading {
+        entries: other,
+        ..,
+      } {
+    a_rewriting_is_read_alike(
+      record.get(name) else "",
+      rewritten.get(name) else "",
+      rules.form[name],
+      today,
+    )
+    prove every each: Text {
+      each == name or entry_of(other, each) == entry_of(entries, each)
+    }
+
+    prove are_alike_entries(entry_of(entries, name), entry_of(other, name))
+    spelling_is_ignored(violation, rules.form, entries, other, name)
+    spelling_is_ignored(first, rules.form, entries, other, name)
+  }
+}
+
+// Whether they're two ways to write one entry, and neither is outside the field's limits.
+spec fn is_rewriting(x: Str, y: Str, declared: Field, today: time.Date?) -> Bool {
+  is_respelled = declared.kind is :text | :choice(_)
+    and read_alike(x, y)
+    and not looks_empty(unicode.trim(x))
+    and not looks_empty(unicode.trim(y))
+  (unicode.trim(x) == unicode.trim(y) or is_respelled)
+    and (if declared.kind.read(x) is :known(value) { is_within(value, declared.limits, today) })
+    and (if declared.kind.read(y) is :known(value) { is_within(value, declared.limits, today) })
+}
+
+// Whether the field is free text, and the condition compares it with a free-text field.
+spec fn compares_exactly(condition: Condition, form: Form, name: Text) -> Bool {
+  match condition {
+    :filled(_) => false
+    :comparison(comparison) => uses_field(comparison, name)
+      and every summand in comparison.summands {
+        summand.operand is :field(used, _) and source_in(form, used) is :free_text
+      }
+    :negated(inner) => compares_exactly(inner, form, name)
+    :at_least(_, conditions) => any each in conditions { compares_exactly(each, form, name) }
+  }
+}
+
+spec fn are_alike_entries(first: Entry, second: Entry) -> Bool {
+  first == second or (first is :known(:text(x)) and second is :known(:text(y)) and read_alike(x, y))
+}
+
+proof fn a_rewriting_is_read_alike(x: Str, y: Str, declared: Field, today: time.Date?) {
+  require is_rewriting(x, y, declared, today)
+
+  claim are_alike_entries(
+    after_limits(declared.kind.read(x), declared.limits, today),
+    after_limits(declared.kind.read(y), declared.limits, today),
+  )
+}
+
+// A condition has the same truth and grounds in two records that differ in how one entry is
+// written.
+proof fn spelling_is_ignored(
+  condition: Condition,
+  form: Form,
+  entries: Entries,
+  other: Entries,
+  name: Text,
+) {
+  require every each: Text {
+    source_of(entries, each) == source_in(form, each)
+      and source_of(other, each) == source_in(form, each)
+  }
+
+  require every each: Text {
+    each == name or entry_of(other, each) == entry_of(entries, each)
+  }
+
+  require are_alike_entries(entry_of(entries, name), entry_of(other, name))
+  require not compares_exactly(condition, form, name)
+
+  claim truth_of(condition, other) == truth_of(condition, entries)
+  claim every ground: Text {
+    is_ground(condition, other, ground) == is_ground(condition, entries, ground)
+  }
+
+  match condition {
+    :filled(_) => {}
+    :comparison(comparison) => {
+      prove every summand in comparison.summands {
+        are_alike_entries(summand.operand.entry(entries), summand.operand.entry(other))
+      }
+
+      prove every summand in comparison.summands {
+        signed_value(summand, other) == signed_value(summand, entries)
+      }
+
+      prove total_of(comparison.summands, other) == total_of(comparison.summands, entries)
+      prove has_operand(comparison.summands, other, :blank)
+        == has_operand(comparison.summands, entries, :blank)
+      prove has_operand(comparison.summands, other, :unknown)
+        == has_operand(comparison.summands, entries, :unknown)
+      prove is_satisfied(comparison, other) == is_satisfied(comparison, entries)
+    }
+    :negated(inner) => spelling_is_ignored(inner, form, entries, other, name)
+    :at_least(_, conditions) => {
+      prove every each in conditions {
+        truth_of(each, other) == truth_of(each, entries) and every ground: Text {
+          is_ground(each, other, ground) == is_ground(each, entries, ground)
+        }
+      } by {
+        spelling_is_ignored(each, form, entries, other, name)
+      }
+    }
+  }
+}
+
+// An entry of only spaces and invisible characters gives the same report as leaving the field out.
+pub proof fn an_invisible_entry_is_as_if_left_out(
+  rules: RuleSet,
+  rule: Text,
+  record: Map<Text, Text>,
+  without: Map<Text, Text>,
+  rejected: [Text],
+  today: time.Date?,
+  name: Text,
+) {
+  require record.get(name) is some(entered)
+    and unicode.trim(entered).chars.all(c => c.is_space() or unicode.is_default_ignorable(c))
+  require not without.has(name)
+  require every each: Text { each == name or without.get(each) == record.get(each) }
+
+  spec report = rules.check(record, rejected, today)
+  spec expected = rules.check(without, rejected, today)
+
+  claim every each: Text { report.invalid.has(each) == expected.invalid.has(each) }
+  claim every each, reason in report.reasons { expected.reasons.get(each) == reason }
+  claim if report.verdicts.get(rule) is some(first) {
+    expected.verdicts.get(rule) is some(second) and are_alike(first, second)
+  }
+
+  if read_record(rules.form, record, rejected, today) returns Reading { entries, .. }
+      and read_record(rules.form, without, rejected, today) returns Reading { entries: other, .. } {
+    prove looks_empty(unicode.trim(record.get(name) else "")) and looks_empty(unicode.trim(""))
+    prove every each: Text { agree_on(each, entries, other) }
+    if rules.rules.has(rule) {
+      only_entries_matter(rules.rules[rule].violation, entries, other)
+    }
+
+    if rules.gives_way.get(rule) is some(first) {
+      only_entries_matter(rules.rules[first].violation, entries, other)
+    }
+  }
+}
