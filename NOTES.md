@@ -1,14 +1,7 @@
 # Notes
 
 ## Open questions
-The ticket on giving way says that a rule is "checked as usual" unless the other rule fails. For a
-rule that would fail on its own, that clashes with SPEC.md in two places, and SPEC.md was kept. Is
-that what the owner wants? Say that "same" (password = again) gives way to "one" (exactly one of
-password and token), and the passwords differ:
-- If token is invalid, "one" is undecided, and correcting token could make "same" pass. A failure
-  would break rule 2, so "same" is undecided, and waits for token.
-- If token is blank, "one" passes, and filling token would make "same" pass. Naming only password and
-  again would break rules 3 and 8, so "same" fails and names token too.
+None.
 
 ## What must always hold
 Where one of these compares two checks, both are given the same today.
@@ -36,6 +29,8 @@ Where one of these compares two checks, both are given the same today.
 17. An entry of only spaces and invisible characters gives the same report as leaving the field out.
 18. While an entry stays within its limits, spaces around it or an equivalent spelling change no
     verdict, except through a comparison of two free-text fields.
+19. A rule that would fail waits while the one that it gives way to is undecided.
+20. When a rule that gives way fails, it also names the fields that make the other pass.
 
 ## Other rules
 - An invalid entry is neither present nor absent, since clearing it is a correction. So "exactly one
@@ -58,7 +53,9 @@ Where one of these compares two checks, both are given the same today.
 - Spaces around an option are ignored, so a rule tests for the option `" firm"` as `"firm"`. A
   choice's constant or stand-in is refused if it has spaces around it.
 - An option of only spaces and invisible characters is accepted, but entering it leaves the field
-  blank, and no sentence lists it. Testing a field for such text, or making it a stand-in, is refused.
+  blank, and no sentence lists it. Testing a field for such text, or making it a stand-in, is
+  refused.
+- Two options can be equivalent. Either spelling then matches both, and a sentence lists both.
 - One comparison can't mix dates with times, since it would take days for seconds. A difference
   of times of day can be used beside moments, and the reverse, since both are seconds.
 - A field that's listed twice in a group counts once.

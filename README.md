@@ -300,9 +300,19 @@ And these, about giving way (parts/giving_way_laws.stet, parts/meaning.stet):
 - Giving way never changes whether a record is valid, which fields are invalid, or their reasons.
 - A rule that gives way to none keeps its verdict, and the fields that it names.
 
+And these, about how an entry is written (parts/text_laws.stet, parts/entries.stet):
+- While an entry stays within its limits, other spaces around it change no verdict, and nor does an
+  equivalent spelling of filled text or a filled choice. The exception is a rule that compares it as
+  free text with a free-text field, or gives way to one that does.
+- An entry of only spaces and invisible characters gives the same invalid fields, reasons and
+  verdicts as leaving the field out.
+- An integer or a decimal is only known if it has nothing but digits, signs and points, apart from the
+  spaces around it. So it never has a letter in it.
+
 And these, about the rules that you write (parts/intent.stet, parts/meaning.stet):
 - Unless it gives way, a rule with no invalid field fails just when the table under "Rules" says, and
-  otherwise passes. That holds however it's nested, and sums are exact.
+  otherwise passes. That holds however it's nested. Sums are exact, and texts are equal just when
+  "Comparing text" says.
 - An invalid field counts as neither filled nor blank. A rule that uses one is undecided unless its
   other fields settle it, with each condition judged on its own. So a good email and a mistyped phone
   leave `exactly_one` undecided.
@@ -310,8 +320,9 @@ And these, about the rules that you write (parts/intent.stet, parts/meaning.stet
   same as `field`. So with the rule `price - discount (0 if blank) = total` on decimals with two
   places, a valid record that has a price and a total has the right total, to the cent.
 - A number, a date or a time has exactly the value that Stet's own parser reads, down to a moment's
-  microseconds. Unless it's blank, it fits its kind just when that parser takes it, and a choice just
-  when it's an option, ignoring spaces around either (parts/entries.stet).
+  microseconds. Unless it's blank, it fits its kind just when that parser takes it and, if it's a
+  number, it has only digits, signs and points. A choice fits just when it's equivalent to an option,
+  ignoring spaces around either (parts/entries.stet).
 - `RuleSet.new` accepts every declaration that has none of the mistakes listed above, and no other.
   So days are never mixed with seconds, and text is never added or ordered (parts/well_formed.stet).
 - `RuleSet.new` and `check` end, and don't panic unless they run out of stack or memory.
@@ -320,12 +331,18 @@ And these, about the rules that you write (parts/intent.stet, parts/meaning.stet
 - The stack limits how deeply conditions can be nested. A depth of 10,000 is tested.
 - Nothing is proved about speed. It's tested that the work grows in proportion to a rule's size,
   however its conditions are nested, and that a rule isn't evaluated again for each one that gives
-  way to it (tests/growth.tests). Three things cost more:
+  way to it (tests/growth.tests). Four things cost more:
   - Each failed rule that gives way also lists the fields that make the other pass. So 1,000 failures
     that give way to a rule on 1,000 fields can list a million names.
   - `field(name).plus(sum)` takes time in proportion to the sum. Build a long one with
     `sum.plus(field(name))`.
-  - `RuleSet.new` searches a choice's options once for each test of it, and once for each stand-in.
+  - A mistyped choice copies its options into its reason.
+  - Text is scanned again for each comparison that it's in, so give free text a most length if it may
+    be huge.
+- Which characters are spaces, invisible or equivalent is up to Stet's `unicode`. That an equivalent
+  spelling doesn't change whether an entry is blank, or how a number, a date or a time is read, isn't
+  proved.
+- That a rule set works in a constant is only tested.
 - That the order of the pairs in `gives_way` changes no verdict is only tested.
 - Which text counts as a number, a date or a time is up to Stet's parsers, and is only tested here,
   by examples.
