@@ -273,8 +273,6 @@ proof fn equivalents_are_near_in_length(x: Str, y: Str) {
   forms.same_form_iff_equivalent(:nfc, x, y)
   size_of_decomposition(utf8_chars(x))
   size_of_decomposition(utf8_chars(y))
-  utf8_chars_size(x)
-  utf8_chars_size(y)
 }
 
 proof fn size_of_decomposition(chars: [Int]) {

@@ -45,11 +45,7 @@ pub proof fn rewriting_an_entry_changes_no_verdict(
       rules.form[name],
       today,
     )
-    prove every each: Text {
-      each == name or entry_of(other, each) == entry_of(entries, each)
-    }
 
-    prove are_alike_entries(entry_of(entries, name), entry_of(other, name))
     spelling_is_ignored(violation, rules.form, entries, other, name)
     spelling_is_ignored(first, rules.form, entries, other, name)
   }
@@ -123,10 +119,6 @@ proof fn spelling_is_ignored(
     :comparison(comparison) => {
       prove every summand in comparison.summands {
         are_alike_entries(summand.operand.entry(entries), summand.operand.entry(other))
-      }
-
-      prove every summand in comparison.summands {
-        signed_value(summand, other) == signed_value(summand, entries)
       }
 
       prove total_of(comparison.summands, other) == total_of(comparison.summands, entries)
