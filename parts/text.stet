@@ -21,20 +21,21 @@ fn are_same_text(left: Str, left_source: Source, right: Str, right_source: Sourc
   match (left_source, right_source) {
     // A password mustn't match a confirmation that differs from it.
     (:free_text, :free_text) | (:constant, :constant) => left == right
-    else =>
-      could_be_equivalent(unicode.trim(left), unicode.trim(right)) and key_of(left) == key_of(right)
+    else => are_equivalent(unicode.trim(left), unicode.trim(right))
   }
 }
 
 // No character decomposes into more than this many. The bound is loose, so that it can be proved.
 const max_decomposition = 32
 
-// This saves normalizing a huge entry once for each short text that it's compared with.
-fn could_be_equivalent(left: Str, right: Str) -> Bool {
-  claim result or unicode.nfc_spec(left) != unicode.nfc_spec(right)
+fn are_equivalent(left: Str, right: Str) -> Bool {
+  claim result == (unicode.nfc_spec(left) == unicode.nfc_spec(right))
 
+  if left.bytes.is_ascii() and right.bytes.is_ascii() { return left == right }
+
+  // The lengths save normalizing a huge entry for each short text that it's compared with.
   proof equivalents_are_near_in_length(left, right)
   proof equivalents_are_near_in_length(right, left)
   (a, b) = (left.char_count(), right.char_count())
-  max(a, b) <= max_decomposition * min(a, b)
+  max(a, b) <= max_decomposition * min(a, b) and unicode.nfc(left) == unicode.nfc(right)
 }
