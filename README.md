@@ -168,9 +168,9 @@ with a constant, the spaces around both are ignored, and spellings that Unicode 
 equivalent are equal. So `"firm "` equals `"firm"`, and "ü" equals "u" followed by U+0308. Case still
 matters, as do spaces inside the text, and a full-width letter differs from a plain one.
 
-**Two free-text fields are compared exactly,** as a password and its confirmation need. So a trailing
-space or another spelling gets round a rule that two such fields must differ. Make one of them a
-choice if that matters.
+**Two free-text fields are compared exactly,** as a password and its confirmation need. So a
+trailing space or another spelling gets round a rule that two such fields must differ. Make one of
+them a choice if that matters.
 
 ### Blank fields and stand-ins
 A blank field doesn't count as zero. Unless it has a stand-in, it makes `Rule.compare` pass whatever
@@ -306,8 +306,8 @@ And these, about how an entry is written (parts/text_laws.stet, parts/entries.st
   free text with a free-text field, or gives way to one that does.
 - An entry of only spaces and invisible characters gives the same invalid fields, reasons and
   verdicts as leaving the field out.
-- An integer or a decimal is only known if it has nothing but digits, signs and points, apart from the
-  spaces around it. So it never has a letter in it.
+- An integer or a decimal is only known if it has nothing but digits, signs and points, apart from
+  the spaces around it. So it never has a letter in it.
 
 And these, about the rules that you write (parts/intent.stet, parts/meaning.stet):
 - Unless it gives way, a rule with no invalid field fails just when the table under "Rules" says, and

@@ -93,7 +93,8 @@ spec fn Kind.read(self, input: Str) -> Entry {
     return :unknown
   }
 
-  if @parse(input) is some(value) { :known(value) } else { :unknown }
+  if self is :text { return :known(:text(input)) }
+  if @parse(unicode.trim(input)) is some(value) { :known(value) } else { :unknown }
 }
 
 fn Field.read(self, input: Str) -> Entry {
@@ -101,28 +102,29 @@ fn Field.read(self, input: Str) -> Entry {
   claim terminates
   claim result == @kind.read(input)
 
-  if looks_empty(unicode.trim(input)) { return :blank }
+  trimmed = unicode.trim(input)
+  if looks_empty(trimmed) { return :blank }
   if @kind is :choice(_) and not @option_keys.has(key_of(input)) { return :unknown }
-  value = @kind.parse(input) else return :unknown
+
+  // Free text keeps its spaces, or a password would match a confirmation that differs from it.
+  value = @kind.parse(if @kind is :text { input } else { trimmed }) else return :unknown
   :known(value)
 }
 
 // For a choice, the input has to be one of its options.
 fn Kind.parse(self, input: Str) -> Value? {
-  trimmed = unicode.trim(input)
   match self {
-    // Free text keeps its spaces, or a password would match a confirmation that differs from it.
     :text => :text(input)
-    :choice(_) => :text(trimmed)
-    :integer => :number(Number { whole: try trimmed.to_int() })
+    :choice(_) => :text(input)
+    :integer => :number(Number { whole: try input.to_int() })
     :decimal(places) => {
       // The parser would take an exponent, and so read the slip 12e3 as 12,000.
-      if trimmed.bytes.any(byte => byte is not '0'..='9' | '+' | '-' | '.') { return none }
-      :number(Number.from_units(try decimal.read_entered(trimmed, places), places))
+      if input.bytes.any(byte => byte is not '0'..='9' | '+' | '-' | '.') { return none }
+      :number(Number.from_units(try decimal.read_entered(input, places), places))
     }
-    :date => :number(Number.from_date(try time.Date.parse(trimmed)))
-    :time_of_day => :number(Number.from_time_of_day(try time.TimeOfDay.parse(trimmed)))
-    :moment => :number(Number.from_moment(try time.parse(trimmed)))
+    :date => :number(Number.from_date(try time.Date.parse(input)))
+    :time_of_day => :number(Number.from_time_of_day(try time.TimeOfDay.parse(input)))
+    :moment => :number(Number.from_moment(try time.parse(input)))
   }
 }
 
