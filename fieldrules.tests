@@ -34,6 +34,16 @@ test "a field that isn't declared is ignored, unless the caller rejected it" {
   expect not report.is_valid() and report.invalid == ["token"]
 }
 
+test "a misspelled key leaves its field blank" {
+  rules = RuleSet.new(
+    [("start", :date), ("end", :date)],
+    [("order", Rule.precedes("start", "end")), ("end", Rule.required("end"))],
+  )
+
+  report = rules.check(Map.of_pairs([("start", "2027-03-12"), ("End", "2027-03-05")]))
+  expect report.invalid == [] and report.verdicts.values() == [:passed, :failed(["end"])]
+}
+
 test "with no fields and no rules, any record is valid" (record: Map<Text, Text>) {
   expect RuleSet.new([], []).check(record).is_valid()
 }

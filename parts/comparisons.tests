@@ -30,6 +30,23 @@ test "a comparison with a blank field doesn't trigger a conditional rule" {
     == :failed(["a", "b"])
 }
 
+test "a blank field isn't unequal to a text, but it does negate being equal to it" {
+  is_abroad = compare(field("country"), :not_equal, text("US"))
+  rules = RuleSet.new(
+    [("country", :text), ("vat_id", :text)],
+    [
+      ("unequal", Rule.required("vat_id").when(is_abroad)),
+      ("negated", Rule.required("vat_id").when(:negated(equals("country", "US")))),
+    ],
+  )
+
+  failed: Verdict = :failed(["country", "vat_id"])
+  expect rules.check(Map()).verdicts.values() == [:passed, failed]
+  expect rules.check(Map.of_pairs([("country", "\u{200b}")])).verdicts.values() == [:passed, failed]
+  expect rules.check(Map.of_pairs([("country", " US")])).verdicts.values() == [:passed, :passed]
+  expect rules.check(Map.of_pairs([("country", "DE")])).verdicts.values() == [failed, failed]
+}
+
 test "each relation agrees with the language's own" (a: Int, b: Int, relation: Relation) {
   second = each(a, b)
   holds = match relation {
@@ -131,6 +148,25 @@ test "a night shift has its real length only as moments" {
   expect verdict_on(:time_of_day, one_hour, ["22:00", "06:00"]) == :passed
   expect verdict_on(:moment, one_hour, ["2027-01-06T22:00:00Z", "2027-01-07T06:00:00Z"])
     == :failed(["b", "a"])
+}
+
+test "a difference of moments is compared with one of times of day, to the microsecond" {
+  hours = field("closes").minus(field("opens"))
+  rules = RuleSet.new(
+    [("opens", :time_of_day), ("closes", :time_of_day), ("start", :moment), ("end", :moment)],
+    [("rule", Rule.compare(field("end").minus(field("start")), :at_most, hours))],
+  )
+
+  var record = Map<Text, Text>.of_pairs([
+    ("opens", "09:00"),
+    ("closes", "17:00"),
+    ("start", "2027-01-06T09:00:00+01:00"),
+    ("end", "2027-01-06T16:00:00Z"),
+  ])
+
+  expect rules.check(record).verdicts["rule"] == :passed
+  record["end"] = "2027-01-06T16:00:00.000001Z"
+  expect rules.check(record).verdicts["rule"] == :failed(["end", "start", "closes", "opens"])
 }
 
 test "subtracting a difference adds its second part back" {

@@ -1,6 +1,9 @@
 // Worked examples of a rule that gives way to another.
 
-import fieldrules { DeclarationError, Kind, Mistake, Report, Rule, RuleSet, Verdict, field, number }
+import fieldrules {
+  DeclarationError, Kind, Limits, Mistake, Report, Rule, RuleSet, Verdict, field, number,
+}
+import time
 
 const fields: [(Text, Kind)] = [
   ("start", :date),
@@ -53,6 +56,20 @@ test "a rule can't give way to one that gives way, whichever is declared first" 
   expect refusal_of([("stay", "count"), ("count", "stay")]) == refusal
 }
 
+test "a chain is reported after any other mistake in giving way" {
+  rules = ["a", "b", "c", "d"].map(name => (Text(name), Rule.required("email")))
+  chain: List<(Text, Text)> = [("a", "b"), ("b", "c")]
+  expect RuleSet.new(fields, rules, gives_way: chain + [("d", "d")]) fails DeclarationError {
+    name: "d",
+    mistake: :gives_way_to_itself,
+  }
+
+  expect RuleSet.new(fields, rules, gives_way: chain) fails DeclarationError {
+    name: "a",
+    mistake: :gives_way_in_chain("b"),
+  }
+}
+
 test "a rule that's refused on its own is refused though it gives way" {
   rules = booking_rules() + [("none", Rule.exactly_one([]))]
   expect RuleSet.new(fields, rules, gives_way: [
@@ -103,6 +120,27 @@ test "no rule fails for a mistyped start, or for blank dates" {
   expect report.invalid == ["start"] and report.reasons["start"] is :wrong_kind(_)
   expect report.verdicts.values() == [waits, waits, waits, :passed]
   expect booking(["", "", "", email]).is_valid()
+}
+
+// The email is blank, and its rule gives way to one on a start that has a limit.
+fn without_email(start: Text, today: time.Date?) -> Report {
+  RuleSet.new(
+    fields,
+    [("order", Rule.precedes("start", "end")), ("email", Rule.required("email"))],
+    limits: [("start", Limits { most: :days_from_today(730) })],
+    gives_way: [("email", "order")],
+  ).check(Map.of_pairs([("start", start), ("end", "2027-03-12")]), today: today)
+}
+
+test "a rule waits for a field of the other rule until that's known to be within its limits" {
+  today = time.Date { year: 2027, month: 1, day: 6 }
+  waits: Verdict = :undecided(["start"])
+  expect without_email("2072-03-05", today).verdicts.values() == [waits, waits]
+  expect without_email("2027-03-05", none).verdicts.values() == [waits, waits]
+  expect without_email("2027-03-05", today).verdicts["email"] == :failed(["email", "start", "end"])
+
+  report = without_email("\u{200b}", none)
+  expect report.invalid == [] and report.verdicts["email"] == :failed(["email", "start"])
 }
 
 // The two passwords differ, and "same" is declared before the rule that it gives way to.

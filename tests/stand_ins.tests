@@ -1,9 +1,12 @@
 // Worked examples of a constant that stands in for a blank field.
 
 import fieldrules {
-  Kind, Mistake, Report, Rule, RuleSet, Verdict, compare, date, field, field_or, number, text,
+  Kind, Mistake, Report, Rule, RuleSet, Verdict, amount, compare, date, field, field_or, number,
+  text,
 }
 import time
+
+type Usd = Decimal(2)
 
 const fields: [(Text, Kind)] = [
   ("price", :decimal(2)),
@@ -93,6 +96,22 @@ test "each use of a field has its own stand-in, or none" {
   expect verdict_on(Rule.compare(low, :equal, field_or("price", number(2))), [])
     == :failed(["price"])
   expect verdict_on(Rule.compare(low, :less, field("price")), []) == :passed
+}
+
+test "a stand-in needn't be a value that could be entered" {
+  guests = field_or("guests", amount(Usd.units(150)))
+  rules = RuleSet.new(
+    [("guests", :integer)],
+    [
+      ("over one", Rule.compare(guests, :greater, number(1))),
+      ("two", Rule.compare(guests, :at_least, number(2))),
+    ],
+  )
+
+  expect rules.check(Map()).verdicts.values() == [:passed, :failed(["guests"])]
+  report = rules.check(Map.of_pairs([("guests", "1.5")]))
+  expect report.invalid == ["guests"]
+  expect report.verdicts.values() == [:undecided(["guests"]), :undecided(["guests"])]
 }
 
 test "a date stands in for a date, and a number can't" {

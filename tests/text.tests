@@ -95,6 +95,13 @@ test "either spelling will do in an option, a constant and an entry" {
   expect report.invalid == [] and report.verdicts["rule"] == :failed(["city", "canton"])
 }
 
+test "two options can be equivalent, and a sentence lists both as they were declared" {
+  report = canton_report(:choice(zurich), zurich[0], each(zurich))
+  expect report.verdicts["rule"] == :failed(["city", "canton"])
+  expect canton_report(:choice(zurich), zurich[0], "Bern").reasons["city"].sentence("city")
+    == "city must be one of \"Z\u{fc}rich\", \"Zu\u{308}rich\"."
+}
+
 test "a choice still minds accents, case and full-width letters" {
   entered: Text = each("Zurich", "z\u{fc}rich", "\u{ff22}ern")
   city: Kind = :choice([each(zurich), "Bern"])
