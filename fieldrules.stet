@@ -3,7 +3,7 @@
 
 pub module
 
-part parts/text, parts/entries, parts/limits, parts/reasons
+part parts/text, parts/entries, parts/reading, parts/limits, parts/reasons
 part parts/comparisons, parts/conditions, parts/rules, parts/mistakes
 part parts/meaning, parts/within, parts/intent, parts/well_formed, parts/lemmas
 part parts/laws, parts/limit_laws, parts/giving_way_laws, parts/text_laws
@@ -19,33 +19,8 @@ pub type RuleSet { form: Form, rules: Map<Text, Rule>, gives_way: GivingWay }
     @rules.has(name) and @rules.has(other) and not @gives_way.has(other)
   }
 
-// The declared fields, by their names.
-type Form = Map<Text, Field>
-
 // For the name of each rule that gives way, the name of the rule that it gives way to.
 type GivingWay = Map<Text, Text>
-
-// A choice keeps the keys of its options, so that a check only has to normalize the entry.
-type Field { kind: Kind, option_keys: Set<Text>, limits: Limits = Limits {} }
-  claim if @kind is :choice(options) {
-    every key: Text {
-      @option_keys.has(key)
-        == any option in options { unicode.nfc_spec(unicode.trim(option)) == key.bytes }
-    }
-  }
-
-fn Field.new(kind: Kind) -> Field {
-  claim result.kind == kind and result.limits == Limits {}
-
-  Field {
-    kind,
-    option_keys: if kind is :choice(options) {
-      Set.of(options.map(option => key_of(option)))
-    } else {
-      Set()
-    },
-  }
-}
 
 pub data Report {
   // The fields that were treated as unknown. Each needs one complaint of its own.

@@ -163,7 +163,7 @@ spec fn are_valid_entries(
   today: time.Date?,
 ) -> Bool {
   every (name, kind) in fields {
-    match kind.read(record.get(name) else "") {
+    match kind.read_spec(record.get(name) else "") {
       :blank => true
       :unknown => false
       :known(value) => every (limited, given) in limits {
@@ -234,8 +234,8 @@ pub proof fn a_valid_record_has_its_dates_in_order(
     prove accepted.form.get(start)?.kind == :date and accepted.form.get(end)?.kind == :date
     a_date_is_visible(unicode.trim(record.get(start) else ""))
     a_date_is_visible(unicode.trim(record.get(end) else ""))
-    prove entry_of(entries, start) == Kind.date.read(record.get(start) else "")
-    prove entry_of(entries, end) == Kind.date.read(record.get(end) else "")
+    prove entry_of(entries, start) == Kind.date.read_spec(record.get(start) else "")
+    prove entry_of(entries, end) == Kind.date.read_spec(record.get(end) else "")
     prove entry_of(entries, start) is :known(:number(value))
       and exact(value) == first.day_number() * one
     prove entry_of(entries, end) is :known(:number(value))
@@ -280,9 +280,9 @@ pub proof fn a_valid_order_has_the_right_total(
       and cents_in(record, total) is some(due) {
     spec entries = read_record(accepted.form, record, rejected, today).entries
     prove accepted.form.get(discount)?.kind == :decimal(2)
-    prove entry_of(entries, price) == Kind.decimal(2).read(record.get(price) else "")
-    prove entry_of(entries, discount) == Kind.decimal(2).read(record.get(discount) else "")
-    prove entry_of(entries, total) == Kind.decimal(2).read(record.get(total) else "")
+    prove entry_of(entries, price) == Kind.decimal(2).read_spec(record.get(price) else "")
+    prove entry_of(entries, discount) == Kind.decimal(2).read_spec(record.get(discount) else "")
+    prove entry_of(entries, total) == Kind.decimal(2).read_spec(record.get(total) else "")
     prove is_reading(entry_of(entries, price), charged, 2)
     prove is_reading(entry_of(entries, total), due, 2)
     prove quantity_of(field_or(discount, number(0)), entries) is :number(n)

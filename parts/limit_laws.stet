@@ -23,7 +23,7 @@ pub proof fn limits_refuse_just_what_is_outside(
   claim if today is not none { not lacks_today(given, today) }
   claim if RuleSet.new(fields, rules, limits, gives_way) returns accepted {
     accepted.check(record, rejected, today).invalid.has(name)
-      == match kind.read(record.get(name) else "") {
+      == match kind.read_spec(record.get(name) else "") {
         :blank => false
         :unknown => true
         :known(value) => lacks_today(given, today)

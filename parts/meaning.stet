@@ -95,6 +95,43 @@ spec fn signed_value(summand: Summand, entries: Entries) -> Int {
 // A number's value, in parts of `one`.
 spec fn exact(value: Number) -> Int { value.whole * one + value.fraction }
 
+// What an entry comes to in a field of this kind. `Field.read` is the code that runs.
+spec fn Kind.read_spec(self, input: Str) -> Entry {
+  claim (result is :blank) == looks_empty(unicode.trim(input))
+
+  // An entry with a letter in it is never a known number.
+  claim if self is :integer | :decimal(_) and result is :known(_) {
+    is_plain_number(unicode.trim(input))
+  }
+
+  entered = unicode.trim(input)
+  if looks_empty(entered) { return :blank }
+
+  // A known entry has exactly the value that the standard library reads, and an unknown one is one
+  // that it can't read, or a decimal with an exponent.
+  match self {
+    :text => :known(:text(input))
+    :choice(options) => if any option in options { read_alike(option, input) } {
+      :known(:text(entered))
+    } else {
+      :unknown
+    }
+    :integer => entry_from_units(entered.to_int(), 0)
+    :decimal(_) if not is_plain_number(entered) => :unknown
+    :decimal(places) => entry_from_units(decimal.read_entered(entered, places), places)
+    :date => entry_from_units(time.Date.parse(entered).map(day => Int(day.day_number())), 0)
+    :time_of_day =>
+      entry_from_units(time.TimeOfDay.parse(entered).map(at => at.ms_since_midnight()), 3)
+    :moment => entry_from_units(time.parse(entered).map(at => at.micros()), 6)
+  }
+}
+
+spec fn entry_from_units(units: Int?, places: decimal.Places) -> Entry {
+  claim is_reading(result, units, places)
+
+  if units is some(count) { :known(:number(Number.from_units(count, places))) } else { :unknown }
+}
+
 // Whether the entry holds this many units of the last decimal place, or is unknown if there's no
 // such count.
 spec fn is_reading(entry: Entry, units: Int?, places: decimal.Places) -> Bool {

@@ -137,12 +137,6 @@ fn Comparison.mistake(self, form: Form) -> Mistake? {
   }
 }
 
-// Whether entering the text is valid, and gives that same text.
-fn Field.can_hold(self, value: Text) -> Bool {
-  entry = @read(value)
-  entry == :known(:text(value)) and @fault(entry, today: none) is none
-}
-
 fn Comparison.stand_in_mistake(self, form: Form) -> Mistake? {
   claim (result is none) == has_fit_stand_ins(self, form)
 

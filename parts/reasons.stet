@@ -20,18 +20,6 @@ pub type Reason =
   | below(Limit)
   | above(Limit)
 
-// Takes the entry as the field's kind reads it, and returns none if it's blank or valid.
-fn Field.fault(self, entry: Entry, today: time.Date?) -> Reason? {
-  claim (result is not none) == (after_limits(entry, @limits, today) is :unknown)
-  claim if result is some(reason) { is_reason_for(reason, entry, self, today) }
-
-  match entry {
-    :blank => none
-    :unknown => :wrong_kind(Frozen.of(@kind))
-    :known(value) => @limits.breach(value, today)
-  }
-}
-
 // Returns a complaint in plain English. The name is the field's, or its label on the form.
 pub fn Reason.sentence(self, name: Str) -> Text {
   match self {

@@ -12,9 +12,6 @@ fn looks_empty(written: Str) -> Bool {
   written.chars.all(c => c.is_space() or unicode.is_default_ignorable(c))
 }
 
-// Two texts have the same key if they're canonically equivalent without the spaces around them.
-fn key_of(written: Str) -> Text { unicode.nfc(unicode.trim(written)) }
-
 fn are_same_text(left: Str, left_source: Source, right: Str, right_source: Source) -> Bool {
   claim result == are_equal_texts(left, left_source, right, right_source)
 

@@ -58,8 +58,12 @@ spec fn is_rewriting(x: Str, y: Str, declared: Field, today: time.Date?) -> Bool
     and not looks_empty(unicode.trim(x))
     and not looks_empty(unicode.trim(y))
   (unicode.trim(x) == unicode.trim(y) or is_respelled)
-    and (if declared.kind.read(x) is :known(value) { is_within(value, declared.limits, today) })
-    and (if declared.kind.read(y) is :known(value) { is_within(value, declared.limits, today) })
+    and (if declared.kind.read_spec(x) is :known(value) {
+      is_within(value, declared.limits, today)
+    })
+    and (if declared.kind.read_spec(y) is :known(value) {
+      is_within(value, declared.limits, today)
+    })
 }
 
 // Whether the field is free text, and the condition compares it with a free-text field.
@@ -83,8 +87,8 @@ proof fn a_rewriting_is_read_alike(x: Str, y: Str, declared: Field, today: time.
   require is_rewriting(x, y, declared, today)
 
   claim are_alike_entries(
-    after_limits(declared.kind.read(x), declared.limits, today),
-    after_limits(declared.kind.read(y), declared.limits, today),
+    after_limits(declared.kind.read_spec(x), declared.limits, today),
+    after_limits(declared.kind.read_spec(y), declared.limits, today),
   )
 }
 

@@ -102,7 +102,7 @@ spec fn can_hold(first: Operand, second: Operand, form: Form) -> Bool {
   if first is :field(name, _)
       and second is :constant(:text(value), _)
       and form.get(name) is some(declared) {
-    return declared.kind.read(value) == :known(:text(value))
+    return declared.kind.read_spec(value) == :known(:text(value))
       and is_within(:text(value), declared.limits, none)
   }
 

@@ -57,7 +57,7 @@ spec fn entry_in(
 ) -> Entry {
   if rejected.has(name) { return :unknown }
   declared = form.get(name) else return :blank
-  after_limits(declared.kind.read(record.get(name) else ""), declared.limits, today)
+  after_limits(declared.kind.read_spec(record.get(name) else ""), declared.limits, today)
 }
 
 // How a field's text is compared, whatever the record holds.
@@ -110,7 +110,12 @@ spec fn are_true_reasons(
       reason is :rejected
     } else {
       form.get(name) is some(declared)
-        and is_reason_for(reason, declared.kind.read(record.get(name) else ""), declared, today)
+        and is_reason_for(
+          reason,
+          declared.kind.read_spec(record.get(name) else ""),
+          declared,
+          today,
+        )
     }
   }
 }
