@@ -329,7 +329,7 @@ fn read_record(
 
     entries[name] = Slot {
       entry: if reason is none { entry } else { :unknown },
-      is_free_text: declared.kind is :text,
+      source: if declared.kind is :text { :free_text } else { :other_field },
     }
 
     if take reason is some(found) { reasons[name] = found }

@@ -195,7 +195,7 @@ fn Comparison.truth(self, entries: Entries) -> Truth {
   holds = if operands is [:known(:text(left)), :known(:text(right))] {
     left_source = @summands[0].operand.source(entries)
     right_source = @summands[1].operand.source(entries)
-    are_same_text(left, left_source, right, right_source) == (@relation is :equal)
+    are_equal_by_source(left, left_source, right, right_source) == (@relation is :equal)
   } else {
     @relation.holds(@sign_of_total(entries))
   }

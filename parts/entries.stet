@@ -10,8 +10,8 @@ type Entry = blank | unknown | known(Value)
 // A record's entries, by the names of their fields.
 type Entries = Map<Text, Slot>
 
-// Even a blank field has to say whether it's free text, for its stand-ins to be compared that way.
-type Slot { entry: Entry, is_free_text: Bool = false }
+// Even a blank field has a source, so that its stand-ins are compared as its entries would be.
+type Slot { entry: Entry, source: Source = :other_field }
 
 // A date is held as a number of days and a time as a number of seconds, so that they can be added
 // and compared like any other number.
@@ -56,7 +56,4 @@ fn entry_of(entries: Entries, name: Str) -> Entry {
   entries.get(name)?.entry else :blank
 }
 
-// Takes the name of a field that holds text.
-fn source_of(entries: Entries, name: Str) -> Source {
-  if entries.get(name) is some(slot) and slot.is_free_text { :free_text } else { :choice }
-}
+fn source_of(entries: Entries, name: Str) -> Source { entries.get(name)?.source else :other_field }

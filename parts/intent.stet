@@ -62,7 +62,7 @@ spec fn outcome_of(left: Quantity, relation: Relation, right: Quantity) -> Outco
     (:unknown, _) | (_, :unknown) => :has_unknown
     (:number(x), :number(y)) => if are_related(x, relation, y) { :holds } else { :is_broken }
     (:text(x, from_x), :text(y, from_y)) if relation is :equal | :not_equal => {
-      are_equal = are_equal_texts(x, from_x, y, from_y)
+      are_equal = are_equal_by_source_spec(x, from_x, y, from_y)
       if are_equal == (relation is :equal) { :holds } else { :is_broken }
     }
     else => :incomparable

@@ -46,7 +46,7 @@ spec fn is_satisfied(comparison: Comparison, entries: Entries) -> Bool {
   if comparison.summands is [left, right]
       and left.operand.entry(entries) is :known(:text(left_text))
       and right.operand.entry(entries) is :known(:text(right_text)) {
-    are_equal = are_equal_texts(
+    are_equal = are_equal_by_source_spec(
       left_text,
       left.operand.source(entries),
       right_text,
@@ -68,17 +68,17 @@ spec fn is_satisfied(comparison: Comparison, entries: Entries) -> Bool {
 
 // How it's written doesn't matter when a choice is compared with anything, or free text with a
 // constant.
-spec fn are_equal_texts(x: Str, from_x: Source, y: Str, from_y: Source) -> Bool {
+spec fn are_equal_by_source_spec(x: Str, from_x: Source, y: Str, from_y: Source) -> Bool {
   match (from_x, from_y) {
-    (:choice, _) | (_, :choice) | (:free_text, :constant) | (:constant, :free_text) =>
-      read_alike(x, y)
+    (:other_field, _) | (_, :other_field) | (:free_text, :constant) | (:constant, :free_text) =>
+      are_equivalent_once_trimmed_spec(x, y)
     else => x == y
   }
 }
 
 // Whether they differ only in the spaces around them, and in spellings that are canonically
 // equivalent.
-spec fn read_alike(x: Str, y: Str) -> Bool {
+spec fn are_equivalent_once_trimmed_spec(x: Str, y: Str) -> Bool {
   unicode.nfc_spec(unicode.trim(x)) == unicode.nfc_spec(unicode.trim(y))
 }
 
@@ -111,7 +111,9 @@ spec fn Kind.read_spec(self, input: Str) -> Entry {
   // that it can't read, or a decimal with an exponent.
   match self {
     :text => :known(:text(input))
-    :choice(options) => if any option in options { read_alike(option, input) } {
+    :choice(options) => if any option in options {
+      are_equivalent_once_trimmed_spec(option, input)
+    } {
       :known(:text(entered))
     } else {
       :unknown

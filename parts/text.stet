@@ -4,35 +4,42 @@ part of fieldrules
 
 import unicode
 
-// Where a text comes from. A stand-in has its field's source.
-type Source = free_text | choice | constant
+// Where a value comes from, which decides how text is compared. A stand-in has its field's source.
+type Source =
+  | free_text
+  // Any field that isn't free text. Of those, only a choice can hold text.
+  | other_field
+  | constant
 
 // Whether it has only spaces and invisible characters. `Str.is_blank` knows just a few of those.
 fn looks_empty(written: Str) -> Bool {
   written.chars.all(c => c.is_space() or unicode.is_default_ignorable(c))
 }
 
-fn are_same_text(left: Str, left_source: Source, right: Str, right_source: Source) -> Bool {
-  claim result == are_equal_texts(left, left_source, right, right_source)
+// Compares exactly or ignores spaces and spelling, according to where the two come from.
+fn are_equal_by_source(left: Str, left_source: Source, right: Str, right_source: Source) -> Bool {
+  claim result == are_equal_by_source_spec(left, left_source, right, right_source)
 
   match (left_source, right_source) {
     // A password mustn't match a confirmation that differs from it.
     (:free_text, :free_text) | (:constant, :constant) => left == right
-    else => are_equivalent(unicode.trim(left), unicode.trim(right))
+    else => are_equivalent_once_trimmed(left, right)
   }
 }
 
 // No character decomposes into more than this many. The bound is loose, so that it can be proved.
 const max_decomposition = 32
 
-fn are_equivalent(left: Str, right: Str) -> Bool {
-  claim result == (unicode.nfc_spec(left) == unicode.nfc_spec(right))
+fn are_equivalent_once_trimmed(left: Str, right: Str) -> Bool {
+  claim result == are_equivalent_once_trimmed_spec(left, right)
 
-  if left.bytes.is_ascii() and right.bytes.is_ascii() { return left == right }
+  x = unicode.trim(left)
+  y = unicode.trim(right)
+  if x.bytes.is_ascii() and y.bytes.is_ascii() { return x == y }
 
   // The lengths save normalizing a huge entry for each short text that it's compared with.
-  proof equivalents_are_near_in_length(left, right)
-  proof equivalents_are_near_in_length(right, left)
-  (a, b) = (left.char_count(), right.char_count())
-  max(a, b) <= max_decomposition * min(a, b) and unicode.nfc(left) == unicode.nfc(right)
+  proof equivalents_are_near_in_length(x, y)
+  proof equivalents_are_near_in_length(y, x)
+  (a, b) = (x.char_count(), y.char_count())
+  max(a, b) <= max_decomposition * min(a, b) and unicode.nfc(x) == unicode.nfc(y)
 }

@@ -54,7 +54,7 @@ pub proof fn rewriting_an_entry_changes_no_verdict(
 // Whether they're two ways to write one entry, and neither is outside the field's limits.
 spec fn is_rewriting(x: Str, y: Str, declared: Field, today: time.Date?) -> Bool {
   is_respelled = declared.kind is :text | :choice(_)
-    and read_alike(x, y)
+    and are_equivalent_once_trimmed_spec(x, y)
     and not looks_empty(unicode.trim(x))
     and not looks_empty(unicode.trim(y))
   (unicode.trim(x) == unicode.trim(y) or is_respelled)
@@ -80,7 +80,10 @@ spec fn compares_exactly(condition: Condition, form: Form, name: Text) -> Bool {
 }
 
 spec fn are_alike_entries(first: Entry, second: Entry) -> Bool {
-  first == second or (first is :known(:text(x)) and second is :known(:text(y)) and read_alike(x, y))
+  first == second
+    or (first is :known(:text(x))
+      and second is :known(:text(y))
+      and are_equivalent_once_trimmed_spec(x, y))
 }
 
 proof fn a_rewriting_is_read_alike(x: Str, y: Str, declared: Field, today: time.Date?) {

@@ -62,7 +62,11 @@ spec fn entry_in(
 
 // How a field's text is compared, whatever the record holds.
 spec fn source_in(form: Form, name: Text) -> Source {
-  if form.get(name) is some(declared) and declared.kind is :text { :free_text } else { :choice }
+  if form.get(name) is some(declared) and declared.kind is :text {
+    :free_text
+  } else {
+    :other_field
+  }
 }
 
 // Whether the reason is true of an entry that isn't rejected, and no earlier reason is.
