@@ -61,6 +61,108 @@ pub DeclarationError is Shown {
   }
 }
 
+// This and the next three each build a part of a RuleSet, or fail with the first mistake in it.
+fn form_of(fields: [(Text, Kind)], limits: [(Text, Limits)]) -> Form {
+  claim succeeds
+    == (fields.all_distinct(named => named.0)
+      and limits.all_distinct(named => named.0)
+      and every (name, given) in limits {
+        any (declared, kind) in fields { declared == name and are_fit_limits(given, kind) }
+      })
+
+  claim if succeeds { is_form_of(result, fields) and has_limits(result, limits) }
+
+  var form = form_without_limits(fields), limited = Set<Text>()
+  for at, (name, given) in limits {
+    invariant is_form_of(form, fields) and has_limits(form, limits[..at])
+    invariant every each: Text {
+      limited.has(each) == any (earlier, _) in limits[..at] { earlier == each }
+    }
+
+    edit declared = form.get(name) else fail DeclarationError { name, mistake: :undeclared_field }
+    if limited.has(name) { fail DeclarationError { name, mistake: :duplicate_limits } }
+    if given.mistake(declared.kind) is some(mistake) { fail DeclarationError { name, mistake } }
+    declared.limits = given
+    limited.add(name)
+  }
+
+  form
+}
+
+fn form_without_limits(fields: [(Text, Kind)]) -> Form {
+  claim succeeds == fields.all_distinct(named => named.0)
+  claim if succeeds { is_form_of(result, fields) and has_limits(result, []) }
+
+  var form = Form()
+  for at, (name, kind) in fields {
+    invariant every each: Text {
+      form.has(each) == any (earlier, _) in fields[..at] { earlier == each }
+    }
+
+    if form.has(name) { fail DeclarationError { name, mistake: :duplicate_field } }
+    form[name] = Field.new(kind)
+  }
+
+  form
+}
+
+fn rules_of(rules: [(Text, Rule)], form: Form) -> Map<Text, Rule> {
+  claim succeeds
+    == (rules.all_distinct(named => named.0)
+      and every (_, rule) in rules { is_acceptable(rule, form) })
+
+  claim if succeeds { has_rules(result, rules) }
+
+  nothing_known: Entries = Map.of(form.keys(), name => (name, Slot { entry: :unknown }))
+  var named_rules = Map<Text, Rule>()
+  for at, (name, rule) in rules {
+    invariant every each: Text {
+      named_rules.has(each) == any (earlier, _) in rules[..at] { earlier == each }
+    }
+
+    if named_rules.has(name) { fail DeclarationError { name, mistake: :duplicate_rule } }
+    if rule.mistake(form, nothing_known) is some(mistake) {
+      fail DeclarationError { name, mistake }
+    }
+
+    named_rules[name] = rule
+  }
+
+  named_rules
+}
+
+fn giving_way_of(pairs: [(Text, Text)], rules: Map<Text, Rule>) -> GivingWay {
+  claim succeeds
+    == (pairs.all_distinct(pair => pair.0) and every (name, other) in pairs {
+      rules.has(name) and rules.has(other) and every (giving, _) in pairs { giving != other }
+    })
+
+  claim if succeeds { has_pairs(result, pairs) }
+
+  var gives_way = GivingWay()
+  for (name, other) in pairs {
+    if not rules.has(name) { fail DeclarationError { name, mistake: :undeclared_rule } }
+    if not rules.has(other) {
+      fail DeclarationError { name, mistake: :no_such_rule(other) }
+    }
+
+    if name == other {
+      fail DeclarationError { name, mistake: :gives_way_to_itself }
+    }
+
+    if gives_way.has(name) { fail DeclarationError { name, mistake: :gives_way_twice } }
+    gives_way[name] = other
+  }
+
+  for (name, other) in pairs {
+    if gives_way.has(other) {
+      fail DeclarationError { name, mistake: :gives_way_in_chain(other) }
+    }
+  }
+
+  gives_way
+}
+
 // `nothing_known` has an unknown entry for each field.
 fn Rule.mistake(self, form: Form, nothing_known: Entries) -> Mistake? {
   proved require every name, _ in form { entry_of(nothing_known, name) is :unknown }

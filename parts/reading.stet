@@ -87,3 +87,78 @@ fn Field.can_hold(self, value: Text) -> Bool {
   entry = @read(value)
   entry == :known(:text(value)) and @fault(entry, today: none) is none
 }
+
+// What the rules see of a record, and why each unknown entry is unknown.
+type Reading { entries: Entries, reasons: Map<Text, Reason> }
+
+fn read_record(
+  form: Form,
+  record: Map<Text, Text>,
+  rejected: [Text],
+  today: time.Date?,
+) -> Reading {
+  claim fit_their_kinds(result.entries, form)
+  claim every name: Text { source_of(result.entries, name) == source_in(form, name) }
+  claim every name: Text {
+    entry_of(result.entries, name) == entry_in(form, record, rejected, today, name)
+  }
+
+  claim every name: Text {
+    result.reasons.has(name) == (entry_of(result.entries, name) is :unknown)
+  }
+
+  claim are_true_reasons(result.reasons, form, record, rejected, today)
+
+  rejected_names = Set.of(rejected)
+  var entries = Entries(), reasons = Map<Text, Reason>()
+  for name, declared in form {
+    invariant every each: Text {
+      entry_of(entries, each)
+        == if form.has(each) and not _rest.has(each) {
+          entry_in(form, record, rejected, today, each)
+        } else {
+          :blank
+        }
+    }
+
+    invariant every each: Text { reasons.has(each) == (entry_of(entries, each) is :unknown) }
+    invariant every each: Text {
+      _rest.has(each) or source_of(entries, each) == source_in(form, each)
+    }
+
+    entry = declared.read(record.get(name) else "")
+    reason: Reason? = if rejected_names.has(name) {
+      :rejected
+    } else {
+      declared.fault(entry, today)
+    }
+
+    entries[name] = Slot {
+      entry: if reason is none { entry } else { :unknown },
+      source: if declared.kind is :text { :free_text } else { :other_field },
+    }
+
+    if take reason is some(found) { reasons[name] = found }
+  }
+
+  // The caller may also reject a field that isn't declared.
+  for at, name in rejected {
+    invariant every each: Text {
+      entry_of(entries, each)
+        == if form.has(each) or rejected[..at].has(each) {
+          entry_in(form, record, rejected, today, each)
+        } else {
+          :blank
+        }
+    }
+
+    invariant every each: Text { reasons.has(each) == (entry_of(entries, each) is :unknown) }
+    invariant every each: Text { source_of(entries, each) == source_in(form, each) }
+
+    if form.has(name) { continue }
+    entries[name] = Slot { entry: :unknown }
+    reasons[name] = :rejected
+  }
+
+  Reading { entries, reasons }
+}

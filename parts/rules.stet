@@ -176,18 +176,6 @@ fn Rule.finding(self, entries: Entries) -> Finding {
   Finding { is_broken: evaluation.truth, grounds: grounds.keys() }
 }
 
-// Turns the verdict that a rule gets on its own into the one that it gets by giving way.
-fn Verdict.giving_way_to(self, other: Finding) -> Verdict {
-  match (self, other.is_broken) {
-    (_, :yes) => :passed
-    // A failure has to survive every correction, and one might make the other rule fail.
-    (:failed(_), :unknown) => :undecided(other.grounds)
-    // Its own fields aren't enough, since it only fails while the other rule passes.
-    (:failed(fields), :no) => :failed(without_repeats(fields + other.grounds))
-    else => self
-  }
-}
-
 fn without_repeats(names: [Text]) -> List<Text> {
   claim result.all_distinct(name => name)
   claim every name: Text { result.has(name) == names.has(name) }

@@ -42,6 +42,14 @@ spec fn are_reversed(least: Limit, most: Limit) -> Bool {
   bound_of(least, none) is some(low) and bound_of(most, none) is some(high) and low > high
 }
 
+// Whether the map has each of the declared rules, and nothing else.
+spec fn has_rules(named_rules: Map<Text, Rule>, rules: [(Text, Rule)]) -> Bool {
+  (every (name, rule) in rules { identical(named_rules.get(name), some(rule)) })
+    and every name, _ in named_rules {
+      any (declared, _) in rules { declared == name }
+    }
+}
+
 // Whether each pair names two declared rules, no rule gives way twice, and none that's given way to
 // gives way. So none gives way to itself.
 spec fn can_give_way(pairs: [(Text, Text)], rules: [(Text, Rule)]) -> Bool {
