@@ -1,32 +1,31 @@
 import time
-
-type Usd = Decimal(2)
+import ../tests/helpers { TestForm, Usd }
 
 // Checks one rule on the fields a, b and c, which are all of one kind.
-fn verdict_on(kind: Kind, rule: Rule, inputs: [Str]) -> Verdict {
-  names = ["a", "b", "c"]
-  var record = Map<Text, Text>()
-  for at, input in inputs { record[names[at]] = input }
-  RuleSet.new(names.map(name => (name, kind)), [("rule", rule)]).check(record).verdicts["rule"]
+fn abc_verdict(kind: Kind, rule: Rule, inputs: [Str]) -> Verdict {
+  names: List<Text> = ["a", "b", "c"]
+  form = TestForm { fields: names.map(name => (name, kind)) }
+  form.verdict_on(rule, List.filled_by(inputs.size, at => (names[at], Text(inputs[at]))))
 }
 
 test "one date precedes another" {
   rule = Rule.precedes("a", "b")
-  expect verdict_on(:date, rule, ["2026-12-31", "2027-01-01"]) == :passed
-  expect verdict_on(:date, rule, ["2027-01-01", "2027-01-01"]) == :failed(["a", "b"])
-  expect verdict_on(:date, rule, ["9999-12-31", "0000-01-01"]) == :failed(["a", "b"])
-  expect verdict_on(:date, rule, ["2027-02-30", "2027-01-01"]) == :undecided(["a"])
+  expect abc_verdict(:date, rule, ["2026-12-31", "2027-01-01"]) == :passed
+  expect abc_verdict(:date, rule, ["2027-01-01", "2027-01-01"]) == :failed(["a", "b"])
+  expect abc_verdict(:date, rule, ["9999-12-31", "0000-01-01"]) == :failed(["a", "b"])
+  expect abc_verdict(:date, rule, ["2027-02-30", "2027-01-01"]) == :undecided(["a"])
 }
 
 test "a blank field passes a comparison, even beside an invalid one" {
-  expect verdict_on(:date, Rule.precedes("a", "b"), [each("2027-01-01", "soon", ""), ""]) == :passed
+  expect abc_verdict(:date, Rule.precedes("a", "b"), [each("2027-01-01", "soon", ""), ""])
+    == :passed
 }
 
 test "a comparison with a blank field doesn't trigger a conditional rule" {
   is_minor = compare(field("a"), :less, number(18))
-  expect verdict_on(:integer, Rule.required("b").when(is_minor), ["17"]) == :failed(["a", "b"])
-  expect verdict_on(:integer, Rule.required("b").when(is_minor), [each("18", "")]) == :passed
-  expect verdict_on(:integer, Rule.required("b").when(:negated(is_minor)), [""])
+  expect abc_verdict(:integer, Rule.required("b").when(is_minor), ["17"]) == :failed(["a", "b"])
+  expect abc_verdict(:integer, Rule.required("b").when(is_minor), [each("18", "")]) == :passed
+  expect abc_verdict(:integer, Rule.required("b").when(:negated(is_minor)), [""])
     == :failed(["a", "b"])
 }
 
@@ -59,94 +58,95 @@ test "each relation agrees with the language's own" (a: Int, b: Int, relation: R
   }
 
   verdict =
-    verdict_on(:integer, Rule.compare(field("a"), relation, field("b")), ["{a}", "{second}"])
+    abc_verdict(:integer, Rule.compare(field("a"), relation, field("b")), ["{a}", "{second}"])
   expect verdict == if holds { :passed } else { :failed(["a", "b"]) }
 }
 
 test "a duration counts days, through a leap day" {
   rule = Rule.compare(field("b").minus(field("a")), :at_most, number(2))
-  expect verdict_on(:date, rule, ["2027-02-28", "2027-03-02"]) == :passed
-  expect verdict_on(:date, rule, ["2028-02-28", "2028-03-02"]) == :failed(["b", "a"])
+  expect abc_verdict(:date, rule, ["2027-02-28", "2027-03-02"]) == :passed
+  expect abc_verdict(:date, rule, ["2028-02-28", "2028-03-02"]) == :failed(["b", "a"])
 }
 
 test "a deadline is a date that the caller gives" {
   rule = Rule.compare(field("a"), :at_most, date(time.Date { year: 2027, month: 6, day: 30 }))
-  expect verdict_on(:date, rule, ["2027-06-30"]) == :passed
-  expect verdict_on(:date, rule, ["2027-07-01"]) == :failed(["a"])
+  expect abc_verdict(:date, rule, ["2027-06-30"]) == :passed
+  expect abc_verdict(:date, rule, ["2027-07-01"]) == :failed(["a"])
 }
 
 test "decimals add up exactly" {
   rule = Rule.compare(field("a").plus(field("b")), :equal, field("c"))
-  expect verdict_on(:decimal(2), rule, ["0.1", "0.2", "0.3"]) == :passed
-  expect verdict_on(:decimal(2), rule, ["0.75", "0.25", "1"]) == :passed
-  expect verdict_on(:decimal(2), rule, ["1.25", "-0.5", "0.75"]) == :passed
-  expect verdict_on(:decimal(2), rule, ["0.1", "0.2", "0.31"]) == :failed(["a", "b", "c"])
+  expect abc_verdict(:decimal(2), rule, ["0.1", "0.2", "0.3"]) == :passed
+  expect abc_verdict(:decimal(2), rule, ["0.75", "0.25", "1"]) == :passed
+  expect abc_verdict(:decimal(2), rule, ["1.25", "-0.5", "0.75"]) == :passed
+  expect abc_verdict(:decimal(2), rule, ["0.1", "0.2", "0.31"]) == :failed(["a", "b", "c"])
 }
 
 test "numbers with different places are compared by value" {
   rule = Rule.compare(field("a"), :greater, amount(Usd.units(150)))
-  expect verdict_on(:decimal(4), rule, ["1.5001"]) == :passed
-  expect verdict_on(:decimal(4), rule, ["1.5"]) == :failed(["a"])
-  expect verdict_on(:integer, rule, ["2"]) == :passed
+  expect abc_verdict(:decimal(4), rule, ["1.5001"]) == :passed
+  expect abc_verdict(:decimal(4), rule, ["1.5"]) == :failed(["a"])
+  expect abc_verdict(:integer, rule, ["2"]) == :passed
 }
 
 test "a sum can be larger than an Int" {
   rule = Rule.compare(field("a").plus(field("b")), :greater, field("c"))
-  expect verdict_on(:integer, rule, ["{Int.max_value()}"; 3]) == :passed
-  expect verdict_on(:integer, rule, ["{Int.min_value()}"; 3]) == :failed(["a", "b", "c"])
+  expect abc_verdict(:integer, rule, ["{Int.max_value()}"; 3]) == :passed
+  expect abc_verdict(:integer, rule, ["{Int.min_value()}"; 3]) == :failed(["a", "b", "c"])
 }
 
 test "free text is compared exactly with free text" {
   same = Rule.compare(field("a"), :equal, field("b"))
-  expect verdict_on(:text, same, ["sesame", "sesame"]) == :passed
-  expect verdict_on(:text, same, ["sesame", each("Sesame", "sesame ")]) == :failed(["a", "b"])
+  expect abc_verdict(:text, same, ["sesame", "sesame"]) == :passed
+  expect abc_verdict(:text, same, ["sesame", each("Sesame", "sesame ")]) == :failed(["a", "b"])
   different = Rule.compare(field("a"), :not_equal, field("b"))
-  expect verdict_on(:text, different, ["sesame", "sesame"]) == :failed(["a", "b"])
-  expect verdict_on(:text, different, ["sesame", "barley"]) == :passed
+  expect abc_verdict(:text, different, ["sesame", "sesame"]) == :failed(["a", "b"])
+  expect abc_verdict(:text, different, ["sesame", "barley"]) == :passed
 }
 
 test "a blank confirmation of a password is only caught by all_or_none" {
-  expect verdict_on(:text, Rule.compare(field("a"), :equal, field("b")), ["sesame", ""]) == :passed
-  expect verdict_on(:text, Rule.all_or_none(["a", "b"]), ["sesame", ""]) == :failed(["a", "b"])
+  expect abc_verdict(:text, Rule.compare(field("a"), :equal, field("b")), ["sesame", ""]) == :passed
+  expect abc_verdict(:text, Rule.all_or_none(["a", "b"]), ["sesame", ""]) == :failed(["a", "b"])
 }
 
 test "times of day are compared, and a duration counts seconds" {
   half_hour = Rule.compare(field("a").plus(number(30 * 60)), :at_most, field("b"))
-  expect verdict_on(:time_of_day, half_hour, ["09:45", "10:15"]) == :passed
-  expect verdict_on(:time_of_day, half_hour, ["09:45", "10:14:59.999"]) == :failed(["a", "b"])
+  expect abc_verdict(:time_of_day, half_hour, ["09:45", "10:15"]) == :passed
+  expect abc_verdict(:time_of_day, half_hour, ["09:45", "10:14:59.999"]) == :failed(["a", "b"])
   noon = time.TimeOfDay { hour: 12, minute: 0, second: 0, ms: 0 }
   morning = Rule.compare(field("a"), :less, time_of_day(noon))
-  expect verdict_on(:time_of_day, morning, ["11:59"]) == :passed
-  expect verdict_on(:time_of_day, morning, ["12:00"]) == :failed(["a"])
+  expect abc_verdict(:time_of_day, morning, ["11:59"]) == :passed
+  expect abc_verdict(:time_of_day, morning, ["12:00"]) == :failed(["a"])
 }
 
 test "moments are compared across time zones, and before 1970" {
   rule = Rule.precedes("a", "b")
-  expect verdict_on(:moment, rule, ["2027-01-06T10:00:00+02:00", "2027-01-06T09:00:00Z"]) == :passed
+  expect abc_verdict(:moment, rule, ["2027-01-06T10:00:00+02:00", "2027-01-06T09:00:00Z"])
+    == :passed
   early = Rule.compare(field("a"), :less, moment(Moment.epoch()))
-  expect verdict_on(:moment, early, ["1969-12-31T23:59:59.5Z"]) == :passed
-  expect verdict_on(:moment, early, ["1970-01-01T00:00:00Z"]) == :failed(["a"])
+  expect abc_verdict(:moment, early, ["1969-12-31T23:59:59.5Z"]) == :passed
+  expect abc_verdict(:moment, early, ["1970-01-01T00:00:00Z"]) == :failed(["a"])
 }
 
 test "one microsecond tells two moments apart" {
   earlier = "9999-12-31T23:59:59.999998Z"
   later = "9999-12-31T23:59:59.999999Z"
-  expect verdict_on(:moment, Rule.precedes("a", "b"), [earlier, later]) == :passed
+  expect abc_verdict(:moment, Rule.precedes("a", "b"), [earlier, later]) == :passed
   deadline = time.parse(earlier) else panic("it's a valid moment")
   rule = Rule.compare(field("a"), :at_most, moment(deadline))
-  expect verdict_on(:moment, rule, [earlier]) == :passed
-  expect verdict_on(:moment, rule, [later]) == :failed(["a"])
+  expect abc_verdict(:moment, rule, [earlier]) == :passed
+  expect abc_verdict(:moment, rule, [later]) == :failed(["a"])
 }
 
 test "times of day don't wrap at midnight" {
-  expect verdict_on(:time_of_day, Rule.precedes("a", "b"), ["23:00", "01:00"])
+  expect abc_verdict(:time_of_day, Rule.precedes("a", "b"), ["23:00", "01:00"])
     == :failed(["a", "b"])
 }
 
 test "a night shift has its real length only as moments" {
   one_hour = Rule.compare(field("b").minus(field("a")), :at_most, number(3600))
-  expect verdict_on(:time_of_day, one_hour, ["22:00", "06:00"]) == :passed
-  expect verdict_on(:moment, one_hour, ["2027-01-06T22:00:00Z", "2027-01-07T06:00:00Z"])
+  expect abc_verdict(:time_of_day, one_hour, ["22:00", "06:00"]) == :passed
+  expect abc_verdict(:moment, one_hour, ["2027-01-06T22:00:00Z", "2027-01-07T06:00:00Z"])
     == :failed(["b", "a"])
 }
 
@@ -171,12 +171,12 @@ test "a difference of moments is compared with one of times of day, to the micro
 
 test "subtracting a difference adds its second part back" {
   rule = Rule.compare(field("a").minus(field("b").minus(field("c"))), :equal, number(7))
-  expect verdict_on(:integer, rule, ["10", "4", "1"]) == :passed
-  expect verdict_on(:integer, rule, ["12", "4", "1"]) == :failed(["a", "b", "c"])
+  expect abc_verdict(:integer, rule, ["10", "4", "1"]) == :passed
+  expect abc_verdict(:integer, rule, ["12", "4", "1"]) == :failed(["a", "b", "c"])
 }
 
 test "a difference can be on the right" {
   rule = Rule.compare(field("a"), :at_most, field("b").minus(number(7)))
-  expect verdict_on(:date, rule, ["2027-03-01", "2027-03-08"]) == :passed
-  expect verdict_on(:date, rule, ["2027-03-02", "2027-03-08"]) == :failed(["a", "b"])
+  expect abc_verdict(:date, rule, ["2027-03-01", "2027-03-08"]) == :passed
+  expect abc_verdict(:date, rule, ["2027-03-02", "2027-03-08"]) == :failed(["a", "b"])
 }

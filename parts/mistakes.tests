@@ -1,14 +1,13 @@
-const fields: [(Text, Kind)] = [
-  ("note", :text),
-  ("size", :choice(["small", "large"])),
-  ("start", :date),
-  ("opens", :time_of_day),
-  ("sent", :moment),
-]
+import ../tests/helpers { TestForm }
 
-fn mistake_in(rule: Rule) -> Mistake? {
-  _ = RuleSet.new(fields, [("rule", rule)]) catch e { return e.mistake }
-  none
+const form = TestForm {
+  fields: [
+    ("note", :text),
+    ("size", :choice(["small", "large"])),
+    ("start", :date),
+    ("opens", :time_of_day),
+    ("sent", :moment),
+  ],
 }
 
 test "names can't be used twice" {
@@ -17,23 +16,23 @@ test "names can't be used twice" {
     mistake: :duplicate_field,
   }
 
-  expect RuleSet.new(fields, [
+  expect RuleSet.new(form.fields, [
     ("r", Rule.required("note")),
     ("r", Rule.required("start")),
   ]) fails DeclarationError { name: "r", mistake: :duplicate_rule }
 }
 
 test "a misspelled field is found wherever it is" {
-  expect mistake_in(Rule.required("strat")) == :no_such_field("strat")
-  expect mistake_in(Rule.exactly_one(["note", "strat"])) == :no_such_field("strat")
-  expect mistake_in(Rule.required("note").when(blank("strat"))) == :no_such_field("strat")
+  expect form.mistake_in(Rule.required("strat")) == :no_such_field("strat")
+  expect form.mistake_in(Rule.exactly_one(["note", "strat"])) == :no_such_field("strat")
+  expect form.mistake_in(Rule.required("note").when(blank("strat"))) == :no_such_field("strat")
 }
 
 test "a rule that fails without looking at a field is refused" {
-  expect mistake_in(Rule.exactly_one([])) == :always_fails
-  expect mistake_in(Rule.excluding(:at_least(0, [filled("note")]))) == :always_fails
-  expect mistake_in(Rule.at_most_one([])) is none
-  expect mistake_in(Rule.exactly_one(["note"])) is none
+  expect form.mistake_in(Rule.exactly_one([])) == :always_fails
+  expect form.mistake_in(Rule.excluding(:at_least(0, [filled("note")]))) == :always_fails
+  expect form.mistake_in(Rule.at_most_one([])) is none
+  expect form.mistake_in(Rule.exactly_one(["note"])) is none
 }
 
 test "the message names the rule and the field" {
@@ -43,51 +42,54 @@ test "the message names the rule and the field" {
 
 test "the sides of a comparison have to measure the same thing" {
   start = field("start")
-  expect mistake_in(Rule.precedes("start", "strat")) == :no_such_field("strat")
-  expect mistake_in(Rule.compare(start, :less, number(3))) == :incomparable
-  expect mistake_in(Rule.compare(start.plus(start), :less, start)) == :incomparable
-  expect mistake_in(Rule.compare(start, :equal, field("note"))) == :incomparable
-  expect mistake_in(Rule.compare(start.plus(number(3)), :less, start)) is none
-  expect mistake_in(Rule.compare(number(2), :less, number(1))) == :always_fails
+  expect form.mistake_in(Rule.precedes("start", "strat")) == :no_such_field("strat")
+  expect form.mistake_in(Rule.compare(start, :less, number(3))) == :incomparable
+  expect form.mistake_in(Rule.compare(start.plus(start), :less, start)) == :incomparable
+  expect form.mistake_in(Rule.compare(start, :equal, field("note"))) == :incomparable
+  expect form.mistake_in(Rule.compare(start.plus(number(3)), :less, start)) is none
+  expect form.mistake_in(Rule.compare(number(2), :less, number(1))) == :always_fails
 }
 
 test "text can only be tested for equality" {
   note = field("note")
-  expect mistake_in(Rule.precedes("note", "size")) == :incomparable
-  expect mistake_in(Rule.compare(note.plus(number(1)), :equal, note)) == :incomparable
-  expect mistake_in(Rule.compare(note.minus(note), :equal, number(0))) == :incomparable
-  expect mistake_in(Rule.compare(note, :not_equal, field("size"))) is none
+  expect form.mistake_in(Rule.precedes("note", "size")) == :incomparable
+  expect form.mistake_in(Rule.compare(note.plus(number(1)), :equal, note)) == :incomparable
+  expect form.mistake_in(Rule.compare(note.minus(note), :equal, number(0))) == :incomparable
+  expect form.mistake_in(Rule.compare(note, :not_equal, field("size"))) is none
 }
 
 test "a field isn't tested for text that it can't hold" {
-  expect mistake_in(Rule.excluding(equals("size", "large"))) is none
-  expect mistake_in(Rule.excluding(equals("size", "lrage"))) == :impossible_value("size", "lrage")
-  expect mistake_in(Rule.compare(text(""), :equal, field("note"))) == :impossible_value("note", "")
+  expect form.mistake_in(Rule.excluding(equals("size", "large"))) is none
+  expect form.mistake_in(Rule.excluding(equals("size", "lrage")))
+    == :impossible_value("size", "lrage")
+  expect form.mistake_in(Rule.compare(text(""), :equal, field("note")))
+    == :impossible_value("note", "")
 }
 
 test "dates, times of day and moments aren't mixed" {
-  expect mistake_in(Rule.precedes("start", each("opens", "sent"))) == :incomparable
-  expect mistake_in(Rule.precedes("opens", "sent")) == :incomparable
+  expect form.mistake_in(Rule.precedes("start", each("opens", "sent"))) == :incomparable
+  expect form.mistake_in(Rule.precedes("opens", "sent")) == :incomparable
   days = field("start").minus(field("start"))
-  expect mistake_in(Rule.compare(field("sent").plus(days), :less, field("sent"))) == :incomparable
+  expect form.mistake_in(Rule.compare(field("sent").plus(days), :less, field("sent")))
+    == :incomparable
 }
 
 test "a difference of dates isn't mixed with times, though both cancel out" {
   days = field("start").minus(field("start"))
   clock = field(each("opens", "sent"))
-  expect mistake_in(Rule.compare(clock.plus(days), :less, clock)) == :incomparable
-  expect mistake_in(Rule.compare(days, :at_most, clock.minus(clock))) == :incomparable
+  expect form.mistake_in(Rule.compare(clock.plus(days), :less, clock)) == :incomparable
+  expect form.mistake_in(Rule.compare(days, :at_most, clock.minus(clock))) == :incomparable
 }
 
 test "differences of times of day and of moments are both seconds, so they can be compared" {
   opens = field("opens")
   sent = field("sent")
-  expect mistake_in(Rule.compare(opens.minus(opens), :at_most, sent.minus(sent))) is none
+  expect form.mistake_in(Rule.compare(opens.minus(opens), :at_most, sent.minus(sent))) is none
 }
 
 test "an error names the rule that has the mistake, and not one beside it" {
   good = Rule.required("note")
-  expect RuleSet.new(fields, [
+  expect RuleSet.new(form.fields, [
     ("before", good),
     ("bad", Rule.precedes("note", "start")),
     ("after", good),

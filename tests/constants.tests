@@ -1,12 +1,11 @@
 // Keeps a rule set that uses every feature in a constant. This file stops compiling if any part of
 // a RuleSet is something that a constant can't hold.
 
+import ./helpers { Usd }
 import fieldrules {
   Kind, Limit, Limits, Reason, Rule, RuleSet, equals, field, field_or, number, text,
 }
 import time
-
-type Usd = Decimal(2)
 
 fn booking_rules() -> RuleSet {
   RuleSet.new(

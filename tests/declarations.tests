@@ -1,5 +1,6 @@
 // Declares comparisons between fields of any kinds. Most are mistakes, and the rest have to work.
 
+import ./helpers { TestForm, Usd }
 import fieldrules {
   Kind, Mistake, Relation, Rule, RuleSet, Term, amount, compare, date, field, field_or, moment,
   number, text, time_of_day,
@@ -61,8 +62,6 @@ test "any text can be read as any kind" (kind: Kind, input: Text) {
   expect (report.verdicts["rule"] is :undecided(_)) == (report.invalid == ["entry"])
 }
 
-type Usd = Decimal(2)
-
 // Returns the kinds of field that can be compared with the constant.
 fn kinds_comparable_with(constant: Term) -> List<Kind> {
   kinds.filter(kind => {
@@ -107,13 +106,8 @@ fn constants() -> List<Term> {
   ]
 }
 
-fn mistake_in(rule: Rule, fields: [(Text, Kind)]) -> Mistake? {
-  _ = RuleSet.new(fields, [("rule", rule)]) catch e { return e.mistake }
-  none
-}
-
 test "a stand-in is accepted just when its field could be compared with it for equality" {
-  fields: [(Text, Kind)] = [("entry", each(kinds))]
+  form = TestForm { fields: [("entry", each(kinds))] }
   constant = each(constants())
   plain = field("entry")
   with_stand_in = field_or("entry", constant)
@@ -122,21 +116,15 @@ test "a stand-in is accepted just when its field could be compared with it for e
     Rule.required("entry").when(:negated(compare(plain, :not_equal, with_stand_in))),
   )
 
-  can_compare = mistake_in(Rule.compare(plain, :equal, constant), fields) is none
-  expect mistake_in(rule, fields) == if can_compare { none } else { :unfit_stand_in("entry") }
+  can_compare = form.mistake_in(Rule.compare(plain, :equal, constant)) is none
+  expect form.mistake_in(rule) == if can_compare { none } else { :unfit_stand_in("entry") }
 }
 
 test "a field of any kind is read as its stand-in when it's blank, and only then" {
-  fields: [(Text, Kind)] = [("entry", each(kinds))]
+  form = TestForm { fields: [("entry", each(kinds))] }
   constant = each(constants())
-  plain = RuleSet.new(fields, [
-    ("rule", Rule.compare(field("entry"), :not_equal, constant)),
-  ]) catch _ {
-    return
-  }
-
-  rules =
-    RuleSet.new(fields, [("rule", Rule.compare(field_or("entry", constant), :not_equal, constant))])
+  plain = form.rule_set(Rule.compare(field("entry"), :not_equal, constant)) catch _ { return }
+  rules = form.rule_set(Rule.compare(field_or("entry", constant), :not_equal, constant))
   for input in inputs {
     record = Map<Text, Text>.of_pairs([("entry", input)])
     expect rules.check(record, rejected: ["entry"]).verdicts["rule"] == :undecided(["entry"])
@@ -154,18 +142,19 @@ test "a stand-in excuses no mistake, and an unfit one is never overlooked" (
   right: Side,
 ) {
   plain = Rule.compare(left.term(), relation, right.term())
-  uses_first = mistake_in(plain, [("second", :text)]) == :no_such_field("first")
+  without_first = TestForm { fields: [("second", :text)] }
+  uses_first = without_first.mistake_in(plain) == :no_such_field("first")
   for constant in constants() {
     first = field_or("first", constant)
     rule = Rule.compare(left.term(first), relation, right.term(first))
-    expect mistake_in(rule, [("second", :text)]) == mistake_in(plain, [("second", :text)])
+    expect without_first.mistake_in(rule) == without_first.mistake_in(plain)
 
     for kind in kinds {
-      fields: [(Text, Kind)] = [("first", kind), ("second", kind)]
-      is_unfit = uses_first
-        and mistake_in(Rule.compare(field("first"), :equal, constant), fields) is not none
+      form = TestForm { fields: [("first", kind), ("second", kind)] }
+      is_unfit =
+        uses_first and form.mistake_in(Rule.compare(field("first"), :equal, constant)) is not none
       added: Mistake? = if is_unfit { :unfit_stand_in("first") } else { none }
-      expect mistake_in(rule, fields) == (mistake_in(plain, fields) else added)
+      expect form.mistake_in(rule) == (form.mistake_in(plain) else added)
     }
   }
 }

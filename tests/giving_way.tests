@@ -81,13 +81,13 @@ const to_order: [(Text, Text)] = [("stay", "order"), ("count", "order")]
 const email = "ann@example.com"
 
 // Takes the start, the end, the nights and the email.
-fn booking(entered: [Str; 4], gives_way: [(Text, Text)] = to_order) -> Report {
+fn booking_report(entered: [Str; 4], gives_way: [(Text, Text)] = to_order) -> Report {
   record = Map.of_pairs(List.filled_by(4, at => (fields[at].0, Text(entered[at]))))
   RuleSet.new(fields, booking_rules(), gives_way: gives_way).check(record)
 }
 
 test "a swapped booking gets one complaint" {
-  report = booking(["2027-03-12", "2027-03-05", "7", email])
+  report = booking_report(["2027-03-12", "2027-03-05", "7", email])
   expect report.verdicts.keys() == ["order", "stay", "count", "email"]
   expect report.verdicts.values() == [:failed(["start", "end"]), :passed, :passed, :passed]
   expect not report.is_valid() and report.invalid == []
@@ -95,31 +95,33 @@ test "a swapped booking gets one complaint" {
 
 test "a rule that doesn't give way still fails" {
   swapped = ["2027-03-12", "2027-03-05", "7", ""]
-  expect booking(swapped).verdicts.values()
+  expect booking_report(swapped).verdicts.values()
     == [:failed(["start", "end"]), :passed, :passed, :failed(["email"])]
-  expect booking(swapped, gives_way: []).verdicts.count((_, verdict) => verdict is :failed(_)) == 4
+  expect booking_report(swapped, gives_way: []).verdicts
+      .count((_, verdict) => verdict is :failed(_))
+    == 4
 }
 
 test "a rule is checked as usual when the one that it gives way to passes" {
-  expect booking(["2027-03-05", "2027-03-06", "7", email]).verdicts.values()
+  expect booking_report(["2027-03-05", "2027-03-06", "7", email]).verdicts.values()
     == [:passed, :failed(["end", "start"]), :failed(["end", "start", "nights"]), :passed]
-  expect booking(["2027-03-05", "2027-03-12", "7", email]).is_valid()
+  expect booking_report(["2027-03-05", "2027-03-12", "7", email]).is_valid()
 }
 
 test "an undecided rule gives way too, and its field stays invalid" {
-  swapped = booking(["2027-03-12", "2027-03-05", "seven", email])
+  swapped = booking_report(["2027-03-12", "2027-03-05", "seven", email])
   expect swapped.invalid == ["nights"] and swapped.reasons["nights"] is :wrong_kind(_)
   expect swapped.verdicts.values() == [:failed(["start", "end"]), :passed, :passed, :passed]
-  expect booking(["2027-03-05", "2027-03-12", "seven", email]).verdicts.values()
+  expect booking_report(["2027-03-05", "2027-03-12", "seven", email]).verdicts.values()
     == [:passed, :passed, :undecided(["nights"]), :passed]
 }
 
 test "no rule fails for a mistyped start, or for blank dates" {
-  report = booking(["2027-02-30", "2027-03-12", "7", email])
+  report = booking_report(["2027-02-30", "2027-03-12", "7", email])
   waits: Verdict = :undecided(["start"])
   expect report.invalid == ["start"] and report.reasons["start"] is :wrong_kind(_)
   expect report.verdicts.values() == [waits, waits, waits, :passed]
-  expect booking(["", "", "", email]).is_valid()
+  expect booking_report(["", "", "", email]).is_valid()
 }
 
 // The email is blank, and its rule gives way to one on a start that has a limit.
@@ -144,7 +146,7 @@ test "a rule waits for a field of the other rule until that's known to be within
 }
 
 // The two passwords differ, and "same" is declared before the rule that it gives way to.
-fn sign_in(token: Str, rejected: [Text] = []) -> Map<Text, Verdict> {
+fn sign_in_verdicts(token: Str, rejected: [Text] = []) -> Map<Text, Verdict> {
   rules = RuleSet.new(
     [("password", :text), ("again", :text), ("token", :text)],
     [
@@ -159,20 +161,20 @@ fn sign_in(token: Str, rejected: [Text] = []) -> Map<Text, Verdict> {
 }
 
 test "a comparison can give way to a rule on a group" {
-  verdicts = sign_in("t1")
+  verdicts = sign_in_verdicts("t1")
   expect verdicts["one"] == :failed(["password", "token"]) and verdicts["same"] == :passed
 }
 
 test "a failure also names the fields that keep the other rule from failing" {
-  verdicts = sign_in("")
+  verdicts = sign_in_verdicts("")
   expect verdicts["one"] == :passed and verdicts["same"] == :failed(["password", "again", "token"])
 }
 
 test "a rule doesn't fail while a correction could make it give way" {
-  verdicts = sign_in("t?", rejected: ["token"])
+  verdicts = sign_in_verdicts("t?", rejected: ["token"])
   expect verdicts["one"] == :undecided(["token"]) and verdicts["same"] == :undecided(["token"])
 }
 
 test "a rule that's undecided on its own waits for just its own fields" {
-  expect sign_in("t?", rejected: ["token", "again"])["same"] == :undecided(["again"])
+  expect sign_in_verdicts("t?", rejected: ["token", "again"])["same"] == :undecided(["again"])
 }

@@ -1,68 +1,63 @@
 // Text that has only spaces and invisible characters.
 
-import fieldrules {
-  DeclarationError, Kind, Limits, Report, Rule, RuleSet, equals, field, field_or, number, text,
-}
+import fieldrules { DeclarationError, Limits, Rule, equals, field, field_or, number, text }
+import ./helpers { TestForm }
 
-const fields: [(Text, Kind)] = [
-  ("name", :text),
-  ("email", :text),
-  ("phone", :text),
-  ("payer", :choice(["guest", "\u{200b}"])),
-  ("guests", :integer),
-  ("price", :decimal(2)),
-  ("start", :date),
-  ("arrival", :time_of_day),
-  ("booked", :moment),
-]
-
-fn rule_set(rule: Rule) -> RuleSet {
-  RuleSet.new(fields, [("rule", rule)], limits: [("name", Limits { least: :length(2) })])
-}
-
-fn report_on(rule: Rule, entered: [(Text, Text)], rejected: [Text] = []) -> Report {
-  rule_set(rule).check(Map.of_pairs(entered), rejected)
+const form = TestForm {
+  fields: [
+    ("name", :text),
+    ("email", :text),
+    ("phone", :text),
+    ("payer", :choice(["guest", "\u{200b}"])),
+    ("guests", :integer),
+    ("price", :decimal(2)),
+    ("start", :date),
+    ("arrival", :time_of_day),
+    ("booked", :moment),
+  ],
+  limits: [("name", Limits { least: :length(2) })],
 }
 
 test "a name that can't be seen is blank, and breaks no limit" {
-  report =
-    report_on(Rule.required("name"), [("name", each("\u{200b}", "\u{feff}", " \u{2060}\u{ad} "))])
+  report = form.report_on(Rule.required("name"), [
+    ("name", each("\u{200b}", "\u{feff}", " \u{2060}\u{ad} ")),
+  ])
   expect report.invalid == [] and report.verdicts["rule"] == :failed(["name"])
 }
 
 test "a group doesn't count an invisible entry" {
   rule = Rule.exactly_one(["email", "phone"])
-  expect report_on(rule, [("email", "a@b.example"), ("phone", "\u{200b}")]).is_valid()
+  expect form.report_on(rule, [("email", "a@b.example"), ("phone", "\u{200b}")]).is_valid()
 }
 
 test "an invisible entry gets its stand-in, unless it's rejected" {
   rule = Rule.compare(field_or("guests", number(1)), :at_least, number(2))
-  expect report_on(rule, [("guests", "\u{200b}")]).verdicts["rule"] == :failed(["guests"])
-  expect report_on(rule, [("guests", "\u{200b}")], ["guests"]).verdicts["rule"]
+  expect form.report_on(rule, [("guests", "\u{200b}")]).verdicts["rule"] == :failed(["guests"])
+  expect form.report_on(rule, [("guests", "\u{200b}")], ["guests"]).verdicts["rule"]
     == :undecided(["guests"])
 }
 
 test "beside anything visible, an invisible character counts" {
   rule = Rule.required("name")
-  expect report_on(rule, [("name", "A\u{200b}")]).is_valid()
-  expect report_on(rule, [("start", "\u{feff}2027-03-05")]).invalid == ["start"]
-  expect report_on(rule, [("payer", "guest\u{200b}")]).invalid == ["payer"]
+  expect form.report_on(rule, [("name", "A\u{200b}")]).is_valid()
+  expect form.report_on(rule, [("start", "\u{feff}2027-03-05")]).invalid == ["start"]
+  expect form.report_on(rule, [("payer", "guest\u{200b}")]).invalid == ["payer"]
 }
 
 test "invisible text isn't tested for and can't stand in, even if it's an option" {
   name: Text = each("email", "payer")
-  expect rule_set(Rule.excluding(equals(name, "\u{200b}"))) fails DeclarationError {
+  expect form.rule_set(Rule.excluding(equals(name, "\u{200b}"))) fails DeclarationError {
     name: "rule",
     mistake: :impossible_value(_, "\u{200b}"),
   }
 
-  expect rule_set(
+  expect form.rule_set(
     Rule.compare(field_or(name, text("\u{200b}")), :equal, field("phone"))
   ) fails DeclarationError { name: "rule", mistake: :unfit_stand_in(_) }
 }
 
 test "a sentence doesn't list an invisible option" {
-  report = report_on(Rule.required("payer"), [("payer", "frim")])
+  report = form.report_on(Rule.required("payer"), [("payer", "frim")])
   expect report.reasons["payer"].sentence("payer") == `payer must be one of "guest".`
 }
 
@@ -108,15 +103,16 @@ fn unseen_text(picks: [(u8, u32)]) -> Text {
 test "any mix of spaces and invisible characters gives the report of a missing field" (
   picks: List<(u8, u32)>,
 ) {
-  for (name, _) in fields {
+  for (name, _) in form.fields {
     rule = Rule.required(name)
-    expect report_on(rule, [(name, unseen_text(picks))]) == report_on(rule, [])
-    expect report_on(rule, [(name, unseen_text(picks))], [name]) == report_on(rule, [], [name])
+    expect form.report_on(rule, [(name, unseen_text(picks))]) == form.report_on(rule, [])
+    expect form.report_on(rule, [(name, unseen_text(picks))], [name])
+      == form.report_on(rule, [], [name])
   }
 }
 
 test "one other character among them is never blank" (picks: List<(u8, u32)>) {
-  rules = rule_set(Rule.required("email"))
+  rules = form.rule_set(Rule.required("email"))
   around = unseen_text(picks)
   for code in unseen.flat_map(((first, last)) => [first - 1, last + 1]) {
     expect rules.check(Map.of_pairs([("email", "{around}{char_at(code)}{around}")])).is_valid()

@@ -1,28 +1,19 @@
 // Worked examples of a field's limits.
 
+import ./helpers { TestForm, Usd, clock, day, instant }
 import fieldrules {
   DeclarationError, Kind, Limit, Limits, Mistake, Reason, Rule, RuleSet, equals, field, field_or,
   number, text,
 }
-import time
 
-type Usd = Decimal(2)
 type Tenths = Decimal(1)
-
-fn day(written: Str) -> time.Date { time.Date.parse(written) else panic("not a date") }
-
-fn clock(written: Str) -> Limit {
-  :time_of_day(time.TimeOfDay.parse(written) else panic("not a time of day"))
-}
-
-fn instant(written: Str) -> Limit { :moment(time.parse(written) else panic("not a moment")) }
 
 fn reason_for(kind: Kind, limits: Limits, input: Text) -> Reason? {
   rules = RuleSet.new([("it", kind)], [], limits: [("it", limits)])
   rules.check(Map.of_pairs([("it", input)])).reasons.get("it")
 }
 
-fn mistake_in(kind: Kind, limits: Limits) -> Mistake? {
+fn mistake_in_limits(kind: Kind, limits: Limits) -> Mistake? {
   _ = RuleSet.new([("other", :text), ("it", kind)], [], limits: [("it", limits)]) catch e {
     expect e.name == "it"
     return e.mistake
@@ -72,14 +63,14 @@ test "a constant in a rule may lie outside the limits" {
 }
 
 test "a time of day is limited to the millisecond" {
-  hours = Limits { least: clock("08:00"), most: clock("18:00") }
+  hours = Limits { least: :time_of_day(clock("08:00")), most: :time_of_day(clock("18:00")) }
   expect reason_for(:time_of_day, hours, each("08:00", "18:00", "18:00:00.0009")) is none
-  expect reason_for(:time_of_day, hours, "18:00:00.001") == :above(clock("18:00"))
-  expect reason_for(:time_of_day, hours, "07:59:59.999") == :below(clock("08:00"))
+  expect reason_for(:time_of_day, hours, "18:00:00.001") == :above(:time_of_day(clock("18:00")))
+  expect reason_for(:time_of_day, hours, "07:59:59.999") == :below(:time_of_day(clock("08:00")))
 }
 
 test "a moment is limited whatever its offset" {
-  most = instant("2027-01-06T09:00:00Z")
+  most: Limit = :moment(instant("2027-01-06T09:00:00Z"))
   expect reason_for(:moment, Limits { most }, "2027-01-06T10:00:00+01:00") is none
   late = each("2027-01-06T10:00:01+01:00", "2027-01-06T09:00:00.000001Z")
   expect reason_for(:moment, Limits { most }, late) == :above(most)
@@ -104,30 +95,32 @@ test "a limit has to suit its field's kind, and none suits a choice" {
     (:decimal(15, 1), [:integer, :decimal(2)]),
     (:date(day("2027-01-06")), [:date]),
     (:days_from_today(0), [:date]),
-    (clock("08:00"), [:time_of_day]),
-    (instant("2027-01-06T09:00:00Z"), [:moment]),
+    (:time_of_day(clock("08:00")), [:time_of_day]),
+    (:moment(instant("2027-01-06T09:00:00Z")), [:moment]),
     (:length(2), [:text]),
   )
 
   kind: Kind = each(:text, :choice(["30"]), :integer, :decimal(2), :date, :time_of_day, :moment)
   limits =
     each(Limits { least: limit }, Limits { most: limit }, Limits { least: limit, most: limit })
-  expect mistake_in(kind, limits) == if suited.has(kind) { none } else { :unfit_limit }
+  expect mistake_in_limits(kind, limits) == if suited.has(kind) { none } else { :unfit_limit }
 }
 
 test "a least can't be above the most" {
-  expect mistake_in(:integer, Limits {
+  expect mistake_in_limits(:integer, Limits {
     least: :number(5),
     most: each(:number(4), :decimal(499, 2)),
   }) == :least_above_most
 
-  expect mistake_in(:integer, Limits {
+  expect mistake_in_limits(:integer, Limits {
     least: :number(5),
     most: each(:number(5), :decimal(500, 2)),
   }) is none
 
-  expect mistake_in(:time_of_day, Limits { least: clock("22:00"), most: clock("06:00") })
-    == :least_above_most
+  expect mistake_in_limits(:time_of_day, Limits {
+    least: :time_of_day(clock("22:00")),
+    most: :time_of_day(clock("06:00")),
+  }) == :least_above_most
 }
 
 test "limits are given once, to a field that's declared" {
@@ -180,46 +173,41 @@ test "a length can't be negative, and a most can't be 0" {
     Limits { least: :length(0), most: :length(0) },
   )
 
-  expect mistake_in(:text, limits) == :impossible_length
-  expect mistake_in(:text, Limits { least: :length(0), most: :length(1) }) is none
-  expect mistake_in(:text, Limits { least: :length(3), most: :length(2) }) == :least_above_most
-}
-
-fn mistake_about_country(rule: Rule) -> Mistake? {
-  _ = RuleSet.new([("country", :text), ("other", :text)], [("rule", rule)], limits: [
-    ("country", Limits { least: :length(2), most: :length(2) }),
-  ]) catch e {
-    return e.mistake
-  }
-
-  none
+  expect mistake_in_limits(:text, limits) == :impossible_length
+  expect mistake_in_limits(:text, Limits { least: :length(0), most: :length(1) }) is none
+  expect mistake_in_limits(:text, Limits { least: :length(3), most: :length(2) })
+    == :least_above_most
 }
 
 test "text of a length that a field can't have isn't tested for, and can't stand in" {
+  form = TestForm {
+    fields: [("country", :text), ("other", :text)],
+    limits: [("country", Limits { least: :length(2), most: :length(2) })],
+  }
+
   (value, fits): (Text, Bool) =
     each(("USA", false), ("U", false), ("US", true), ("ÅÄ", true), ("U ", true))
   tested = each(
     Rule.excluding(equals("country", value)),
     Rule.compare(text(value), :not_equal, field("country")),
   )
-  expect mistake_about_country(tested)
-    == if fits { none } else { :impossible_value("country", value) }
+  expect form.mistake_in(tested) == if fits { none } else { :impossible_value("country", value) }
 
   stand_in = Rule.compare(field_or("country", text(value)), :equal, field("other"))
-  expect mistake_about_country(stand_in) == if fits { none } else { :unfit_stand_in("country") }
-  expect mistake_about_country(Rule.excluding(equals("other", value))) is none
+  expect form.mistake_in(stand_in) == if fits { none } else { :unfit_stand_in("country") }
+  expect form.mistake_in(Rule.excluding(equals("other", value))) is none
 }
 
 fn sentence_for(reason: Reason) -> Text { reason.sentence("it") }
 
 test sentence_for {
-  :below(:decimal(1, 2))                         => "it must be at least 0.01."
-  :above(:length(1))                             => "it must be at most 1 character long."
-  :needs_today                                   => "it can't be checked without today's date."
-  :above(:days_from_today(-1))                   => "it must be no later than 1 day before today."
-  :above(:number(50))                            => "it must be at most 50."
-  :below(:date(day("2027-06-01")))               => "it must be no earlier than 2027-06-01."
-  :above(clock("18:00"))                         => "it must be no later than 18:00:00."
-  :above(instant("2027-01-06T10:00:00+01:00"))   => "it must be no later than 2027-01-06T09:00:00Z."
-  :below(instant("2027-01-06T09:00:00.000001Z")) => "it must be no earlier than 2027-01-06T09:00:00.000001Z."
+  :below(:decimal(1, 2))               => "it must be at least 0.01."
+  :above(:length(1))                   => "it must be at most 1 character long."
+  :needs_today                         => "it can't be checked without today's date."
+  :above(:days_from_today(-1))         => "it must be no later than 1 day before today."
+  :above(:number(50))                  => "it must be at most 50."
+  :below(:date(day("2027-06-01")))     => "it must be no earlier than 2027-06-01."
+  :above(:time_of_day(clock("18:00"))) => "it must be no later than 18:00:00."
+  :above(:moment(instant("2027-01-06T10:00:00+01:00"))) => "it must be no later than 2027-01-06T09:00:00Z."
+  :below(:moment(instant("2027-01-06T09:00:00.000001Z"))) => "it must be no earlier than 2027-01-06T09:00:00.000001Z."
 }

@@ -145,7 +145,7 @@ fn every_record(inputs: [Str]) -> List<[Str; 3]> {
   inputs.flat_map(a => inputs.flat_map(b => inputs.map(c => [a, b, c])))
 }
 
-fn rule_set(
+fn rule_set_of(
   demands: [(Text, Demand)],
   limits: [(Text, Limits)] = [],
   gives_way: [(Text, Text)] = [],
@@ -175,7 +175,7 @@ fn answers(demand: Demand, inputs: [Str; 3], kept: [Name]) -> Set<Bool> {
 }
 
 test "a verdict holds for every correction, and its fields account for it" (demand: Demand) {
-  rules = rule_set([("rule", demand)])
+  rules = rule_set_of([("rule", demand)])
   for inputs in every_record(valid_inputs + [typo]) {
     report = rules.check(record_of(inputs))
     known = Name.all.filter(x => inputs[Int(x)] != typo)
@@ -202,7 +202,7 @@ test "a rule on a group is undecided only if corrections could go either way" (
   rest: List<Name>,
 ) {
   demand: Demand = each(:at_least_one(first, rest), :at_most_one(rest), :exactly_one(first, rest))
-  rules = rule_set([("rule", demand)])
+  rules = rule_set_of([("rule", demand)])
   for inputs in every_record(["", "1", typo]) {
     known = Name.all.filter(x => inputs[Int(x)] != typo)
     is_undecided = rules.check(record_of(inputs)).verdicts["rule"] is :undecided(_)
@@ -213,8 +213,8 @@ test "a rule on a group is undecided only if corrections could go either way" (
 test "reordering the rules changes no verdict" (demands: [Demand; 4], ranks: [u8; 4]) {
   named = List.filled_by(4, at => ("rule {at}", demands[at]))
   shuffled = List.filled_by(4, at => at).sorted_by(at => ranks[at]).map(at => named[at])
-  rules = rule_set(named)
-  reordered = rule_set(shuffled)
+  rules = rule_set_of(named)
+  reordered = rule_set_of(shuffled)
   for inputs in every_record(["", "1", "2", typo]) {
     expect rules.check(record_of(inputs)) == reordered.check(record_of(inputs))
   }
@@ -229,8 +229,8 @@ test "an entry outside its limits gets the verdicts that a rejected one does wit
   limits = Name.all.map(
     x => (Text(x.name), Limits { least: :number(least[Int(x)]), most: :number(most[Int(x)]) })
   )
-  limited = rule_set([("rule", demand)], limits)
-  plain = rule_set([("rule", demand)])
+  limited = rule_set_of([("rule", demand)], limits)
+  plain = rule_set_of([("rule", demand)])
   for inputs in every_record(valid_inputs + [typo]) {
     outside = Name.all.filter(
       x => inputs[Int(x)].to_int() is some(n) and not (least[Int(x)] <= n <= most[Int(x)])
@@ -247,7 +247,7 @@ test "a rule that gives way fails just when it's broken and the other is kept, h
   other: Demand,
 ) {
   named: List<(Text, Demand)> = [("rule", demand), ("other", other)]
-  rules = rule_set(named, gives_way: [("rule", "other")])
+  rules = rule_set_of(named, gives_way: [("rule", "other")])
   corrections = every_record(valid_inputs).map(inputs => {
     values: Values = [inputs[0].to_int(), inputs[1].to_int(), inputs[2].to_int()]
     (inputs, other.is_met(values) and not demand.is_met(values))
@@ -281,9 +281,9 @@ test "giving way changes no more of a report than it has to, in any order" (dema
   named = List.filled_by(5, at => ("{at}", demands[at]))
   pairs: List<(Text, Text)> = [("0", "1"), ("4", "3"), ("2", "1")]
   gives_way = Map.of_pairs(pairs)
-  rules = rule_set(named, gives_way: pairs)
-  reversed = rule_set(named.reversed(), gives_way: pairs.reversed())
-  plain = rule_set(named)
+  rules = rule_set_of(named, gives_way: pairs)
+  reversed = rule_set_of(named.reversed(), gives_way: pairs.reversed())
+  plain = rule_set_of(named)
   for inputs in every_record(["", "1", "2", typo]) {
     report = rules.check(record_of(inputs))
     usual = plain.check(record_of(inputs))

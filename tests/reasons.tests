@@ -27,7 +27,7 @@ fn Sort.limit(self, steps: Steps) -> Limit {
     :text => :length(steps)
     :integer => :decimal((steps - 3) * 10, 1)
     :decimal => :decimal(steps - 3, 18)
-    :date => :date(day(steps))
+    :date => :date(date_at(steps))
     :time_of_day => :time_of_day(time.TimeOfDay.from_ms_since_midnight(997 + steps))
     :moment => :moment(Moment.epoch() + 1us * (steps - 3))
   }
@@ -38,13 +38,13 @@ fn Sort.written(self, steps: Steps) -> Text {
     :text => " ".repeat(steps - 1) + "é"
     :integer => "{steps - 3}"
     :decimal => decimal.text(steps - 3, 18)
-    :date => "{day(steps)}"
+    :date => "{date_at(steps)}"
     :time_of_day => "{time.TimeOfDay.from_ms_since_midnight(997 + steps)}"
     :moment => "{Moment.epoch() + 1us * (steps - 3)}"
   }
 }
 
-fn day(steps: Steps) -> time.Date { time.Date.from_day_number(steps - 3) }
+fn date_at(steps: Steps) -> time.Date { time.Date.from_day_number(steps - 3) }
 
 test "limits are refused, or give a reason, as the model does" (
   least: Steps?,
@@ -86,11 +86,11 @@ test "limits are refused, or give a reason, as the model does" (
       none
     }
 
-    report = rules.check(record, today: day(today))
+    report = rules.check(record, today: date_at(today))
     expect report.reasons.get("it") == expected and report.is_valid() == (expected is none)
     expect rules.check(record).reasons.get("it")
       == if least_moves or most_moves { :needs_today } else { expected }
-    expect rules.check(record, ["it"], day(today)).reasons.get("it") == :rejected
+    expect rules.check(record, ["it"], date_at(today)).reasons.get("it") == :rejected
   }
 
   expect rules.check(Map()).is_valid()

@@ -1,82 +1,74 @@
 // Worked examples of text that can be written in more than one way.
 
-import fieldrules {
-  DeclarationError, Kind, Limits, Report, Rule, RuleSet, Verdict, Mistake, equals, field, field_or,
-  text,
+import fieldrules { DeclarationError, Kind, Limits, Report, Rule, equals, field, field_or, text }
+import ./helpers { TestForm }
+
+const form = TestForm {
+  fields: [
+    ("payer", :text),
+    ("vat_id", :text),
+    ("requester", :choice(["ann", "bob"])),
+    ("approver", :text),
+    ("password", :text),
+    ("again", :text),
+  ],
 }
 
-const fields: [(Text, Kind)] = [
-  ("payer", :text),
-  ("vat_id", :text),
-  ("requester", :choice(["ann", "bob"])),
-  ("approver", :text),
-  ("password", :text),
-  ("again", :text),
-]
-
-fn report_on(rule: Rule, entered: [(Text, Text)], limits: [(Text, Limits)] = []) -> Report {
-  RuleSet.new(fields, [("rule", rule)], limits).check(Map.of_pairs(entered))
-}
-
-fn verdict_on(rule: Rule, entered: [(Text, Text)]) -> Verdict {
-  report_on(rule, entered).verdicts["rule"]
-}
-
-fn mistake_in(rule: Rule) -> Mistake? {
-  _ = RuleSet.new(fields, [("rule", rule)]) catch e { return e.mistake }
-  none
+fn with_longest_payer(length: Int) -> TestForm {
+  TestForm { ..form, limits: [("payer", Limits { most: :length(length) })] }
 }
 
 fn vat_rule(payer: Str) -> Rule { Rule.required("vat_id").when(equals("payer", payer)) }
 
 test "spaces around free text or a constant don't get round a rule" {
   rule = vat_rule(each("firm", " firm"))
-  expect verdict_on(rule, [("payer", each("firm ", " firm", "firm"))])
+  expect form.verdict_on(rule, [("payer", each("firm ", " firm", "firm"))])
     == :failed(["payer", "vat_id"])
 }
 
 test "case, a space inside and an invisible character all count" {
-  expect verdict_on(vat_rule("firm"), [("payer", each("Firm", "fi rm", "firm\u{200b}"))]) == :passed
+  expect form.verdict_on(vat_rule("firm"), [("payer", each("Firm", "fi rm", "firm\u{200b}"))])
+    == :passed
 }
 
 test "a space can still take free text above its most" {
-  report =
-    report_on(vat_rule("firm"), [("payer", "firm ")], [("payer", Limits { most: :length(4) })])
+  report = with_longest_payer(4).report_on(vat_rule("firm"), [("payer", "firm ")])
   expect report.reasons["payer"] == :above(:length(4))
   expect report.verdicts["rule"] == :undecided(["payer"])
 }
 
 test "spaces don't make free text differ from a choice" {
   rule = Rule.compare(field("requester"), :not_equal, field("approver"))
-  expect verdict_on(rule, [("requester", each("ann ", "ann")), ("approver", "ann ")])
+  expect form.verdict_on(rule, [("requester", each("ann ", "ann")), ("approver", "ann ")])
     == :failed(["requester", "approver"])
-  expect verdict_on(rule, [("requester", "ann"), ("approver", "bob ")]) == :passed
+  expect form.verdict_on(rule, [("requester", "ann"), ("approver", "bob ")]) == :passed
 }
 
 test "two free-text fields are compared exactly" {
   rule = Rule.compare(field("password"), :equal, field("again"))
   (password, again): (Text, Text) = each(("apple ", "apple"), ("caf\u{e9}", "cafe\u{301}"))
-  expect verdict_on(rule, [("password", password), ("again", again)])
+  expect form.verdict_on(rule, [("password", password), ("again", again)])
     == :failed(["password", "again"])
-  expect verdict_on(rule, [("password", password), ("again", password)]) == :passed
+  expect form.verdict_on(rule, [("password", password), ("again", password)]) == :passed
 }
 
 test "a stand-in is compared as its field's entry would be" {
   differ = Rule.compare(field("requester"), :not_equal, field_or("approver", text("ann ")))
-  expect verdict_on(differ, [("requester", "ann")]) == :failed(["requester", "approver"])
+  expect form.verdict_on(differ, [("requester", "ann")]) == :failed(["requester", "approver"])
   same = Rule.compare(field("password"), :equal, field_or("again", text("apple")))
-  expect verdict_on(same, [("password", "apple ")]) == :failed(["password", "again"])
+  expect form.verdict_on(same, [("password", "apple ")]) == :failed(["password", "again"])
 }
 
 test "a choice's constant or stand-in can't have spaces around it" {
-  expect mistake_in(Rule.excluding(equals("requester", "ann ")))
+  expect form.mistake_in(Rule.excluding(equals("requester", "ann ")))
     == :impossible_value("requester", "ann ")
-  expect mistake_in(Rule.compare(field_or("requester", text("ann ")), :equal, field("approver")))
-    == :unfit_stand_in("requester")
+  expect form.mistake_in(
+    Rule.compare(field_or("requester", text("ann ")), :equal, field("approver"))
+  ) == :unfit_stand_in("requester")
 }
 
 test "two constants are compared exactly" {
-  expect mistake_in(
+  expect form.mistake_in(
     Rule.compare(text("caf\u{e9}"), :equal, text(each("caf\u{e9} ", "cafe\u{301}")))
   ) == :always_fails
 }
@@ -85,8 +77,7 @@ const zurich: List<Text> = ["Z\u{fc}rich", "Zu\u{308}rich"]
 
 fn canton_report(city: Kind, constant: Str, entered: Text) -> Report {
   rule = Rule.required("canton").when(equals("city", constant))
-  RuleSet.new([("city", city), ("canton", :text)], [("rule", rule)])
-    .check(Map.of_pairs([("city", entered)]))
+  TestForm { fields: [("city", city), ("canton", :text)] }.report_on(rule, [("city", entered)])
 }
 
 test "either spelling will do in an option, a constant and an entry" {
@@ -110,10 +101,10 @@ test "a choice still minds accents, case and full-width letters" {
 }
 
 test "a length counts the code points as they're written" {
-  limits: [(Text, Limits)] = [("payer", Limits { most: :length(6) })]
-  expect report_on(vat_rule("firm"), [("payer", zurich[0])], limits).is_valid()
-  expect report_on(vat_rule("firm"), [("payer", zurich[1])], limits).invalid == ["payer"]
-  expect report_on(vat_rule(each(zurich[1], "firm   ")), [], limits) fails DeclarationError {
+  limited = with_longest_payer(6)
+  expect limited.report_on(vat_rule("firm"), [("payer", zurich[0])]).is_valid()
+  expect limited.report_on(vat_rule("firm"), [("payer", zurich[1])]).invalid == ["payer"]
+  expect limited.report_on(vat_rule(each(zurich[1], "firm   ")), []) fails DeclarationError {
     name: "rule",
     mistake: :impossible_value("payer", _),
   }

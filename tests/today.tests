@@ -2,10 +2,9 @@
 
 import fieldrules { DeclarationError, Limit, Limits, Reason, Rule, RuleSet, field, number }
 import time
+import ./helpers { day }
 
 const today = time.Date { year: 2027, month: 1, day: 6 }
-
-fn day(written: Str) -> Limit { :date(time.Date.parse(written) else panic("not a date")) }
 
 fn booking() -> RuleSet {
   RuleSet.new(
@@ -23,7 +22,7 @@ fn start_limited_to(limits: Limits) -> RuleSet {
   RuleSet.new([("start", :date)], [], limits: [("start", limits)])
 }
 
-fn reason_for(rules: RuleSet, start: Text, given: time.Date? = today) -> Reason? {
+fn reason_for_start(rules: RuleSet, start: Text, given: time.Date? = today) -> Reason? {
   rules.check(Map.of_pairs([("start", start)]), today: given).reasons.get("start")
 }
 
@@ -34,7 +33,8 @@ test "a start of 2072 for 2027 gets one complaint" {
     ("deposit_due", "2027-01-20"),
   ])
   report = booking().check(record, today: today)
-  expect report.invalid == ["start"] and report.reasons.values() == [:above(day("2029-01-05"))]
+  expect report.invalid == ["start"]
+    and report.reasons.values() == [:above(:date(day("2029-01-05")))]
   expect report.reasons["start"].sentence("start") == "start must be no later than 2029-01-05."
   expect report.verdicts.values()
     == [:undecided(["start"]), :undecided(["start"]), :failed(["email"])]
@@ -47,18 +47,18 @@ test "a start of 2072 for 2027 gets one complaint" {
 
 test "one rule set serves for any day" {
   rules = booking()
-  expect reason_for(rules, each("2027-01-06", "2029-01-05")) is none
-  expect reason_for(rules, "2027-01-05") == :below(day("2027-01-06"))
-  expect reason_for(rules, "2029-01-06") == :above(day("2029-01-05"))
+  expect reason_for_start(rules, each("2027-01-06", "2029-01-05")) is none
+  expect reason_for_start(rules, "2027-01-05") == :below(:date(day("2027-01-06")))
+  expect reason_for_start(rules, "2029-01-06") == :above(:date(day("2029-01-05")))
 
   tomorrow = time.Date { year: 2027, month: 1, day: 7 }
-  expect reason_for(rules, "2027-01-06", tomorrow) == :below(day("2027-01-07"))
-  expect reason_for(rules, "2029-01-06", tomorrow) is none
+  expect reason_for_start(rules, "2027-01-06", tomorrow) == :below(:date(day("2027-01-07")))
+  expect reason_for_start(rules, "2029-01-06", tomorrow) is none
 }
 
 test "being rejected, and then not fitting, come before any limit" {
   given: time.Date? = each(some(today), none)
-  expect reason_for(booking(), "2027-02-30", given) is some(:wrong_kind(:date))
+  expect reason_for_start(booking(), "2027-02-30", given) is some(:wrong_kind(:date))
   report = booking().check(Map.of_pairs([("start", "2072-03-05")]), ["start"], given)
   expect report.invalid == ["start"] and report.reasons.values() == [:rejected]
 }
@@ -76,28 +76,31 @@ test "a least can't be above the most if both count from today" {
   }) fails DeclarationError { name: "start", mistake: :least_above_most }
 
   yesterday = start_limited_to(Limits { least: :days_from_today(-1), most: :days_from_today(-1) })
-  expect reason_for(yesterday, "2027-01-05") is none
+  expect reason_for_start(yesterday, "2027-01-05") is none
 }
 
 test "a date and a count from today may cross, and then the least is the reason" {
-  rules = start_limited_to(Limits { least: day("2027-06-01"), most: :days_from_today(30) })
-  expect reason_for(rules, "2027-03-01") == :below(day("2027-06-01"))
-  expect reason_for(rules, "2027-03-01", none) == :needs_today
+  rules = start_limited_to(Limits { least: :date(day("2027-06-01")), most: :days_from_today(30) })
+  expect reason_for_start(rules, "2027-03-01") == :below(:date(day("2027-06-01")))
+  expect reason_for_start(rules, "2027-03-01", none) == :needs_today
 
-  reversed = start_limited_to(Limits { least: :days_from_today(30), most: day("1960-01-01") })
-  expect reason_for(reversed, "2027-01-06") == :below(day("2027-02-05"))
+  reversed =
+    start_limited_to(Limits { least: :days_from_today(30), most: :date(day("1960-01-01")) })
+  expect reason_for_start(reversed, "2027-01-06") == :below(:date(day("2027-02-05")))
 }
 
 test "a limit may be beyond either end of the calendar" {
   latest = Limit.days_from_today(Int.max_value())
   earliest = Limit.days_from_today(Int.min_value())
   widest = start_limited_to(Limits { least: earliest, most: latest })
-  expect reason_for(widest, each("0000-01-01", "9999-12-31")) is none
+  expect reason_for_start(widest, each("0000-01-01", "9999-12-31")) is none
 
-  expect reason_for(start_limited_to(Limits { least: latest }), "9999-12-31") == :below(latest)
+  expect reason_for_start(start_limited_to(Limits { least: latest }), "9999-12-31")
+    == :below(latest)
   expect Reason.below(latest).sentence("start")
     == "start must be no earlier than 9,223,372,036,854,775,807 days after today."
-  expect reason_for(start_limited_to(Limits { most: earliest }), "0000-01-01") == :above(earliest)
+  expect reason_for_start(start_limited_to(Limits { most: earliest }), "0000-01-01")
+    == :above(earliest)
   expect Reason.above(earliest).sentence("start")
     == "start must be no later than 9,223,372,036,854,775,808 days before today."
 }
