@@ -1,5 +1,6 @@
 #!/bin/sh
 # Builds a caller that keeps its rule set in a constant, and runs it.
+# Stet only runs scripts from test/. The tests that are written in Stet are in tests/.
 set -eu
 
 mkdir -p tmp

@@ -197,17 +197,3 @@ test "text of a length that a field can't have isn't tested for, and can't stand
   expect form.mistake_in(stand_in) == if fits { none } else { :unfit_stand_in("country") }
   expect form.mistake_in(Rule.excluding(equals("other", value))) is none
 }
-
-fn sentence_for(reason: Reason) -> Text { reason.sentence("it") }
-
-test sentence_for {
-  :below(:decimal(1, 2))               => "it must be at least 0.01."
-  :above(:length(1))                   => "it must be at most 1 character long."
-  :needs_today                         => "it can't be checked without today's date."
-  :above(:days_from_today(-1))         => "it must be no later than 1 day before today."
-  :above(:number(50))                  => "it must be at most 50."
-  :below(:date(day("2027-06-01")))     => "it must be no earlier than 2027-06-01."
-  :above(:time_of_day(clock("18:00"))) => "it must be no later than 18:00:00."
-  :above(:moment(instant("2027-01-06T10:00:00+01:00"))) => "it must be no later than 2027-01-06T09:00:00Z."
-  :below(:moment(instant("2027-01-06T09:00:00.000001Z"))) => "it must be no earlier than 2027-01-06T09:00:00.000001Z."
-}

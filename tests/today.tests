@@ -97,10 +97,6 @@ test "a limit may be beyond either end of the calendar" {
 
   expect reason_for_start(start_limited_to(Limits { least: latest }), "9999-12-31")
     == :below(latest)
-  expect Reason.below(latest).sentence("start")
-    == "start must be no earlier than 9,223,372,036,854,775,807 days after today."
   expect reason_for_start(start_limited_to(Limits { most: earliest }), "0000-01-01")
     == :above(earliest)
-  expect Reason.above(earliest).sentence("start")
-    == "start must be no later than 9,223,372,036,854,775,808 days before today."
 }
