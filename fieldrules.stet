@@ -3,10 +3,15 @@
 
 pub module
 
+// The code that runs.
 part parts/text, parts/entries, parts/reading, parts/limits, parts/reasons
 part parts/comparisons, parts/conditions, parts/rules, parts/giving_way, parts/mistakes
-part parts/meaning, parts/within, parts/intent, parts/well_formed, parts/lemmas
-part parts/laws, parts/limit_laws, parts/giving_way_laws, parts/text_laws
+
+// The definitions that the code is proved against.
+part meaning/text, meaning/reading, meaning/limits
+part meaning/builders, meaning/verdicts, meaning/declarations
+
+part parts/lemmas, parts/laws, parts/limit_laws, parts/giving_way_laws, parts/text_laws
 
 import time
 

@@ -155,24 +155,6 @@ pub proof fn valid_means_every_rule_is_kept(
   }
 }
 
-// Whether every entry fits its field's kind, and is blank or within the field's limits.
-spec fn are_valid_entries(
-  fields: [(Text, Kind)],
-  limits: [(Text, Limits)],
-  record: Map<Text, Text>,
-  today: time.Date?,
-) -> Bool {
-  every (name, kind) in fields {
-    match kind.read_spec(record.get(name) else "") {
-      :blank => true
-      :unknown => false
-      :known(value) => every (limited, given) in limits {
-        if limited == name { is_within(value, given, today) }
-      }
-    }
-  }
-}
-
 // A user who enters one of a field's options, just as it was declared, is never told that it's
 // invalid, unless the caller rejected it.
 pub proof fn every_option_can_be_chosen(

@@ -157,15 +157,6 @@ proof fn counting_to_two(names: [Text], is_counted: fn(Text) -> Bool) {
   if names.size > 0 { counting_to_two(names[..names.size - 1], is_counted) }
 }
 
-// Whether the truth is that of "at least one, or two, of the group's fields are filled".
-spec fn counts_the_group(truth: Truth, needed: Int, group: [Text], entries: Entries) -> Bool {
-  match needed {
-    1 => is_decided_by(truth, has_filled(group, entries), are_all_blank(group, entries))
-    2 => is_decided_by(truth, has_two_filled(group, entries), are_all_but_one_blank(group, entries))
-    else => true
-  }
-}
-
 // Counting each of a group's names once tells whether one, or two, of its fields are filled.
 proof fn counting_a_group(
   condition: Condition,

@@ -75,17 +75,6 @@ pub proof fn an_invalid_entry_is_as_if_rejected(
   }
 }
 
-// Whether two verdicts are the same, but for the order of their fields.
-spec fn are_alike(first: Verdict, second: Verdict) -> Bool {
-  match (first, second) {
-    (:passed, :passed) => true
-    (:failed(these), :failed(those)) | (:undecided(these), :undecided(those)) => every name: Text {
-      these.has(name) == those.has(name)
-    }
-    else => false
-  }
-}
-
 // Just the invalid fields have reasons, and each is the first that's true of what was entered.
 pub proof fn every_invalid_field_has_a_true_reason(
   fields: [(Text, Kind)],

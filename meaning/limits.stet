@@ -42,33 +42,6 @@ spec fn is_within(value: Value, limits: Limits, today: time.Date?) -> Bool {
     and not is_above(value, limits, today)
 }
 
-// What the rules see of an entry, once it's been read as its kind.
-spec fn after_limits(entry: Entry, limits: Limits, today: time.Date?) -> Entry {
-  if entry is :known(value) and not is_within(value, limits, today) { :unknown } else { entry }
-}
-
-// What the rules see of a record's field.
-spec fn entry_in(
-  form: Form,
-  record: Map<Text, Text>,
-  rejected: [Text],
-  today: time.Date?,
-  name: Text,
-) -> Entry {
-  if rejected.has(name) { return :unknown }
-  declared = form.get(name) else return :blank
-  after_limits(declared.kind.read_spec(record.get(name) else ""), declared.limits, today)
-}
-
-// How a field's text is compared, whatever the record holds.
-spec fn source_in(form: Form, name: Text) -> Source {
-  if form.get(name) is some(declared) and declared.kind is :text {
-    :free_text
-  } else {
-    :other_field
-  }
-}
-
 // Whether the reason is true of an entry that isn't rejected, and no earlier reason is.
 spec fn is_reason_for(reason: Reason, entry: Entry, declared: Field, today: time.Date?) -> Bool {
   limits = declared.limits

@@ -1,5 +1,5 @@
-// What a condition means, in exact arithmetic. The code is proved against these definitions, which
-// are never compiled.
+// What a condition and a verdict mean, in exact arithmetic. The code is proved against these
+// definitions, which are never compiled.
 
 part of fieldrules
 
@@ -66,22 +66,6 @@ spec fn is_satisfied(comparison: Comparison, entries: Entries) -> Bool {
   }
 }
 
-// How it's written doesn't matter when a choice is compared with anything, or free text with a
-// constant.
-spec fn are_equal_by_source_spec(x: Str, from_x: Source, y: Str, from_y: Source) -> Bool {
-  match (from_x, from_y) {
-    (:other_field, _) | (_, :other_field) | (:free_text, :constant) | (:constant, :free_text) =>
-      are_equivalent_once_trimmed_spec(x, y)
-    else => x == y
-  }
-}
-
-// Whether they differ only in the spaces around them, and in spellings that are canonically
-// equivalent.
-spec fn are_equivalent_once_trimmed_spec(x: Str, y: Str) -> Bool {
-  unicode.nfc_spec(unicode.trim(x)) == unicode.nfc_spec(unicode.trim(y))
-}
-
 // The total is in parts of `one`.
 spec fn total_of(summands: [Summand], entries: Entries) -> Int {
   summands.sum(summand => signed_value(summand, entries))
@@ -94,56 +78,6 @@ spec fn signed_value(summand: Summand, entries: Entries) -> Int {
 
 // A number's value, in parts of `one`.
 spec fn exact(value: Number) -> Int { value.whole * one + value.fraction }
-
-// What an entry comes to in a field of this kind. `Field.read` is the code that runs.
-spec fn Kind.read_spec(self, input: Str) -> Entry {
-  claim (result is :blank) == looks_empty(unicode.trim(input))
-
-  // An entry with a letter in it is never a known number.
-  claim if self is :integer | :decimal(_) and result is :known(_) {
-    is_plain_number(unicode.trim(input))
-  }
-
-  entered = unicode.trim(input)
-  if looks_empty(entered) { return :blank }
-
-  // A known entry has exactly the value that the standard library reads, and an unknown one is one
-  // that it can't read, or a decimal with an exponent.
-  match self {
-    :text => :known(:text(input))
-    :choice(options) => if any option in options {
-      are_equivalent_once_trimmed_spec(option, input)
-    } {
-      :known(:text(entered))
-    } else {
-      :unknown
-    }
-    :integer => entry_from_units(entered.to_int(), 0)
-    :decimal(_) if not is_plain_number(entered) => :unknown
-    :decimal(places) => entry_from_units(decimal.read_entered(entered, places), places)
-    :date => entry_from_units(time.Date.parse(entered).map(day => Int(day.day_number())), 0)
-    :time_of_day =>
-      entry_from_units(time.TimeOfDay.parse(entered).map(at => at.ms_since_midnight()), 3)
-    :moment => entry_from_units(time.parse(entered).map(at => at.micros()), 6)
-  }
-}
-
-spec fn entry_from_units(units: Int?, places: decimal.Places) -> Entry {
-  claim is_reading(result, units, places)
-
-  if units is some(count) { :known(:number(Number.from_units(count, places))) } else { :unknown }
-}
-
-// Whether the entry holds this many units of the last decimal place, or is unknown if there's no
-// such count.
-spec fn is_reading(entry: Entry, units: Int?, places: decimal.Places) -> Bool {
-  count = units else return entry is :unknown
-  entry is :known(:number(value)) and exact(value) == count * 10.power(18 - places)
-}
-
-spec fn is_plain_number(entered: Str) -> Bool {
-  every byte in entered.bytes { byte is '0'..='9' | '+' | '-' | '.' }
-}
 
 // Whether a field is one of those that give the condition its truth.
 spec fn is_ground(condition: Condition, entries: Entries, name: Text) -> Bool {
@@ -206,6 +140,17 @@ spec fn is_verdict_giving_way(verdict: Verdict, rule: Rule, other: Rule, entries
 spec fn are_grounds(fields: [Text], condition: Condition, entries: Entries) -> Bool {
   fields.all_distinct(name => name)
     and every name: Text { fields.has(name) == is_ground(condition, entries, name) }
+}
+
+// Whether two verdicts are the same, but for the order of their fields.
+spec fn are_alike(first: Verdict, second: Verdict) -> Bool {
+  match (first, second) {
+    (:passed, :passed) => true
+    (:failed(these), :failed(those)) | (:undecided(these), :undecided(those)) => every name: Text {
+      these.has(name) == those.has(name)
+    }
+    else => false
+  }
 }
 
 spec fn always_fails(rule: Rule) -> Bool {

@@ -166,15 +166,6 @@ spec fn fits_its_scale(operand: Operand) -> Bool {
   }
 }
 
-// Whether each field that's known holds text or a number, as its kind says.
-spec fn fit_their_kinds(entries: Entries, form: Form) -> Bool {
-  every name, declared in form {
-    if entry_of(entries, name) is :known(value) {
-      (value is :text(_)) == (declared.kind is :text | :choice(_))
-    }
-  }
-}
-
 // Whether evaluating the condition would never have to add up text.
 spec fn can_evaluate(condition: Condition, entries: Entries) -> Bool {
   match condition {

@@ -130,3 +130,12 @@ spec fn are_all_but_one_blank(group: [Text], entries: Entries) -> Bool {
     }
   }
 }
+
+// Whether the truth is that of "at least one, or two, of the group's fields are filled".
+spec fn counts_the_group(truth: Truth, needed: Int, group: [Text], entries: Entries) -> Bool {
+  match needed {
+    1 => is_decided_by(truth, has_filled(group, entries), are_all_blank(group, entries))
+    2 => is_decided_by(truth, has_two_filled(group, entries), are_all_but_one_blank(group, entries))
+    else => true
+  }
+}
