@@ -11,7 +11,9 @@ part parts/comparisons, parts/conditions, parts/rules, parts/giving_way, parts/m
 part meaning/text, meaning/reading, meaning/limits
 part meaning/builders, meaning/verdicts, meaning/declarations
 
-part parts/lemmas, parts/laws, parts/limit_laws, parts/giving_way_laws, parts/text_laws
+// The promises that are proved, and the lemmas that they rest on.
+part laws/verdicts, laws/validity, laws/invalid_fields, laws/spelling, laws/giving_way
+part laws/declarations, laws/lemmas
 
 import time
 

@@ -1,4 +1,4 @@
-// The package's promises about limits and reasons, stated on what `check` returns.
+// The package's promises about which fields are invalid and why, stated on what `check` returns.
 
 part of fieldrules
 
@@ -133,8 +133,9 @@ pub proof fn a_date_is_refused_just_outside_its_days(
   )
 }
 
-// The same for text: a password that's too short or too long never gets into a valid record.
-pub proof fn a_valid_record_has_text_of_the_right_length(
+// A user who enters one of a field's options, just as it was declared, is never told that it's
+// invalid, unless the caller rejected it.
+pub proof fn every_option_can_be_chosen(
   fields: [(Text, Kind)],
   rules: [(Text, Rule)],
   limits: [(Text, Limits)],
@@ -143,24 +144,20 @@ pub proof fn a_valid_record_has_text_of_the_right_length(
   rejected: [Text],
   today: time.Date?,
   name: Text,
-  shortest: Int,
-  longest: Int,
+  options: List<Text>,
 ) {
-  require fields.has((name, :text))
-  require limits.has((name, Limits { least: :length(shortest), most: :length(longest) }))
+  require fields.has((name, :choice(options))), not rejected.has(name)
+  require record.get(name) is some(entered) and options.has(entered)
 
-  claim if RuleSet.new(fields, rules, limits, gives_way) returns accepted
-      and accepted.check(record, rejected, today).is_valid()
-      and record.get(name) is some(entered)
-      and not looks_empty(unicode.trim(entered)) {
-    shortest <= entered.char_count() <= longest
+  claim if RuleSet.new(fields, rules, limits, gives_way) returns accepted {
+    not accepted.check(record, rejected, today).invalid.has(name)
   }
-}
 
-// `Limit.amount` is generic, so its claim is only proved for the types that it's given. This gives
-// it one.
-fn limit_in_cents(value: Cents) -> Limit {
-  claim bound_of(result, none) is some(bound) and bound * 100 == value.units * one
+  if RuleSet.new(fields, rules, limits, gives_way) returns accepted {
+    spec declared = accepted.form[name]
+    prove are_fit_limits(declared.limits, :choice(options))
 
-  Limit.amount(value)
+    // No limit suits a choice, so it has none.
+    prove declared.limits == Limits {}
+  }
 }

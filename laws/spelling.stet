@@ -51,68 +51,6 @@ pub proof fn rewriting_an_entry_changes_no_verdict(
   }
 }
 
-proof fn a_rewriting_is_read_alike(x: Str, y: Str, declared: Field, today: time.Date?) {
-  require is_rewriting(x, y, declared, today)
-
-  claim are_alike_entries(
-    after_limits(declared.kind.read_spec(x), declared.limits, today),
-    after_limits(declared.kind.read_spec(y), declared.limits, today),
-  )
-}
-
-// A condition has the same truth and grounds in two records that differ in how one entry is
-// written.
-proof fn spelling_is_ignored(
-  condition: Condition,
-  form: Form,
-  entries: Entries,
-  other: Entries,
-  name: Text,
-) {
-  require every each: Text {
-    source_of(entries, each) == source_in(form, each)
-      and source_of(other, each) == source_in(form, each)
-  }
-
-  require every each: Text {
-    each == name or entry_of(other, each) == entry_of(entries, each)
-  }
-
-  require are_alike_entries(entry_of(entries, name), entry_of(other, name))
-  require not compares_exactly(condition, form, name)
-
-  claim truth_of(condition, other) == truth_of(condition, entries)
-  claim every ground: Text {
-    is_ground(condition, other, ground) == is_ground(condition, entries, ground)
-  }
-
-  match condition {
-    :filled(_) => {}
-    :comparison(comparison) => {
-      prove every summand in comparison.summands {
-        are_alike_entries(summand.operand.entry(entries), summand.operand.entry(other))
-      }
-
-      prove total_of(comparison.summands, other) == total_of(comparison.summands, entries)
-      prove has_operand(comparison.summands, other, :blank)
-        == has_operand(comparison.summands, entries, :blank)
-      prove has_operand(comparison.summands, other, :unknown)
-        == has_operand(comparison.summands, entries, :unknown)
-      prove is_satisfied(comparison, other) == is_satisfied(comparison, entries)
-    }
-    :negated(inner) => spelling_is_ignored(inner, form, entries, other, name)
-    :at_least(_, conditions) => {
-      prove every each in conditions {
-        truth_of(each, other) == truth_of(each, entries) and every ground: Text {
-          is_ground(each, other, ground) == is_ground(each, entries, ground)
-        }
-      } by {
-        spelling_is_ignored(each, form, entries, other, name)
-      }
-    }
-  }
-}
-
 // An entry of only spaces and invisible characters gives the same report as leaving the field out.
 pub proof fn an_invisible_entry_is_as_if_left_out(
   rules: RuleSet,
