@@ -63,14 +63,14 @@ pub proof fn an_invalid_entry_is_as_if_rejected(
   if rules.rules.has(rule)
       and read_record(rules.form, record, rejected, today) returns Reading { entries, .. }
       and read_record(rules.form, record, also_rejected, today) returns Reading {
-        entries: other,
+        entries: other_entries,
         ..,
       } {
     // The field was unknown already, so the rules see the same entries in both checks.
-    prove every each: Text { entry_of(other, each) == entry_of(entries, each) }
-    only_entries_matter(rules.rules[rule].violation, entries, other)
-    if rules.gives_way.get(rule) is some(first) {
-      only_entries_matter(rules.rules[first].violation, entries, other)
+    prove every each: Text { entry_of(other_entries, each) == entry_of(entries, each) }
+    only_entries_matter(rules.rules[rule].violation, entries, other_entries)
+    if rules.gives_way.get(rule) is some(other) {
+      only_entries_matter(rules.rules[other].violation, entries, other_entries)
     }
   }
 }

@@ -4,19 +4,19 @@ part of fieldrules
 
 import unicode/forms
 
-spec fn agree_on(name: Text, entries: Entries, other: Entries) -> Bool {
-  entry_of(other, name) == entry_of(entries, name)
-    and source_of(other, name) == source_of(entries, name)
+spec fn agree_on(name: Text, entries: Entries, other_entries: Entries) -> Bool {
+  entry_of(other_entries, name) == entry_of(entries, name)
+    and source_of(other_entries, name) == source_of(entries, name)
 }
 
 // A condition that's true or false stays so in any record that agrees on its grounds.
-proof fn grounds_are_enough(condition: Condition, entries: Entries, other: Entries) {
+proof fn grounds_are_enough(condition: Condition, entries: Entries, other_entries: Entries) {
   require truth_of(condition, entries) is not :unknown
   require every name: Text {
-    if is_ground(condition, entries, name) { agree_on(name, entries, other) }
+    if is_ground(condition, entries, name) { agree_on(name, entries, other_entries) }
   }
 
-  claim truth_of(condition, other) == truth_of(condition, entries)
+  claim truth_of(condition, other_entries) == truth_of(condition, entries)
 
   match condition {
     :filled(name) => { prove is_ground(condition, entries, name) }
@@ -25,64 +25,64 @@ proof fn grounds_are_enough(condition: Condition, entries: Entries, other: Entri
         if summand.operand is :field(name, _) { uses_field(comparison, name) }
       }
     }
-    :negated(inner) => grounds_are_enough(inner, entries, other)
+    :negated(inner) => grounds_are_enough(inner, entries, other_entries)
     :at_least(_, conditions) => {
       spec truth = truth_of(condition, entries)
       prove every each in conditions {
-        if truth_of(each, entries) == truth { truth_of(each, other) == truth }
+        if truth_of(each, entries) == truth { truth_of(each, other_entries) == truth }
       } by {
-        if truth_of(each, entries) == truth { grounds_are_enough(each, entries, other) }
+        if truth_of(each, entries) == truth { grounds_are_enough(each, entries, other_entries) }
       }
     }
   }
 }
 
 // Those grounds are all known, so the other record need only agree on the known ones.
-proof fn known_grounds_are_enough(condition: Condition, entries: Entries, other: Entries) {
+proof fn known_grounds_are_enough(condition: Condition, entries: Entries, other_entries: Entries) {
   require every name: Text {
     if is_ground(condition, entries, name) and entry_of(entries, name) is not :unknown {
-      agree_on(name, entries, other)
+      agree_on(name, entries, other_entries)
     }
   }
 
   claim truth_of(condition, entries) is :unknown
-    or truth_of(condition, other) == truth_of(condition, entries)
+    or truth_of(condition, other_entries) == truth_of(condition, entries)
 
   if truth_of(condition, entries) is not :unknown {
     prove every name: Text {
-      if is_ground(condition, entries, name) { agree_on(name, entries, other) }
+      if is_ground(condition, entries, name) { agree_on(name, entries, other_entries) }
     } by {
       grounds_match_truth(condition, entries, name)
     }
 
-    grounds_are_enough(condition, entries, other)
+    grounds_are_enough(condition, entries, other_entries)
   }
 }
 
 // A condition has the same truth and grounds in two records whose entries all agree.
-proof fn only_entries_matter(condition: Condition, entries: Entries, other: Entries) {
-  require every name: Text { agree_on(name, entries, other) }
+proof fn only_entries_matter(condition: Condition, entries: Entries, other_entries: Entries) {
+  require every name: Text { agree_on(name, entries, other_entries) }
 
-  claim truth_of(condition, other) == truth_of(condition, entries)
+  claim truth_of(condition, other_entries) == truth_of(condition, entries)
   claim every name: Text {
-    is_ground(condition, other, name) == is_ground(condition, entries, name)
+    is_ground(condition, other_entries, name) == is_ground(condition, entries, name)
   }
 
   match condition {
     :filled(_) => {}
     :comparison(comparison) => {
       prove every summand in comparison.summands {
-        summand.operand.entry(other) == summand.operand.entry(entries)
+        summand.operand.entry(other_entries) == summand.operand.entry(entries)
       }
     }
-    :negated(inner) => only_entries_matter(inner, entries, other)
+    :negated(inner) => only_entries_matter(inner, entries, other_entries)
     :at_least(_, conditions) => {
       prove every each in conditions {
-        truth_of(each, other) == truth_of(each, entries) and every name: Text {
-          is_ground(each, other, name) == is_ground(each, entries, name)
+        truth_of(each, other_entries) == truth_of(each, entries) and every name: Text {
+          is_ground(each, other_entries, name) == is_ground(each, entries, name)
         }
       } by {
-        only_entries_matter(each, entries, other)
+        only_entries_matter(each, entries, other_entries)
       }
     }
   }
@@ -94,48 +94,48 @@ proof fn spelling_is_ignored(
   condition: Condition,
   form: Form,
   entries: Entries,
-  other: Entries,
+  other_entries: Entries,
   name: Text,
 ) {
   require every each: Text {
     source_of(entries, each) == source_in(form, each)
-      and source_of(other, each) == source_in(form, each)
+      and source_of(other_entries, each) == source_in(form, each)
   }
 
   require every each: Text {
-    each == name or entry_of(other, each) == entry_of(entries, each)
+    each == name or entry_of(other_entries, each) == entry_of(entries, each)
   }
 
-  require are_alike_entries(entry_of(entries, name), entry_of(other, name))
+  require are_alike_entries(entry_of(entries, name), entry_of(other_entries, name))
   require not compares_exactly(condition, form, name)
 
-  claim truth_of(condition, other) == truth_of(condition, entries)
+  claim truth_of(condition, other_entries) == truth_of(condition, entries)
   claim every ground: Text {
-    is_ground(condition, other, ground) == is_ground(condition, entries, ground)
+    is_ground(condition, other_entries, ground) == is_ground(condition, entries, ground)
   }
 
   match condition {
     :filled(_) => {}
     :comparison(comparison) => {
       prove every summand in comparison.summands {
-        are_alike_entries(summand.operand.entry(entries), summand.operand.entry(other))
+        are_alike_entries(summand.operand.entry(entries), summand.operand.entry(other_entries))
       }
 
-      prove total_of(comparison.summands, other) == total_of(comparison.summands, entries)
-      prove has_operand(comparison.summands, other, :blank)
+      prove total_of(comparison.summands, other_entries) == total_of(comparison.summands, entries)
+      prove has_operand(comparison.summands, other_entries, :blank)
         == has_operand(comparison.summands, entries, :blank)
-      prove has_operand(comparison.summands, other, :unknown)
+      prove has_operand(comparison.summands, other_entries, :unknown)
         == has_operand(comparison.summands, entries, :unknown)
-      prove is_satisfied(comparison, other) == is_satisfied(comparison, entries)
+      prove is_satisfied(comparison, other_entries) == is_satisfied(comparison, entries)
     }
-    :negated(inner) => spelling_is_ignored(inner, form, entries, other, name)
+    :negated(inner) => spelling_is_ignored(inner, form, entries, other_entries, name)
     :at_least(_, conditions) => {
       prove every each in conditions {
-        truth_of(each, other) == truth_of(each, entries) and every ground: Text {
-          is_ground(each, other, ground) == is_ground(each, entries, ground)
+        truth_of(each, other_entries) == truth_of(each, entries) and every ground: Text {
+          is_ground(each, other_entries, ground) == is_ground(each, entries, ground)
         }
       } by {
-        spelling_is_ignored(each, form, entries, other, name)
+        spelling_is_ignored(each, form, entries, other_entries, name)
       }
     }
   }
@@ -202,8 +202,8 @@ proof fn failure_has_a_ground(rule: Rule, entries: Entries) {
 
   if truth_of(rule.violation, entries) is :yes
       and not any name: Text { is_ground(rule.violation, entries, name) } {
-    prove every other: Entries { truth_of(rule.violation, other) is :yes } by {
-      grounds_are_enough(rule.violation, entries, other)
+    prove every other_entries: Entries { truth_of(rule.violation, other_entries) is :yes } by {
+      grounds_are_enough(rule.violation, entries, other_entries)
     }
   }
 }
@@ -308,8 +308,8 @@ proof fn failing_with_nothing_known(rule: Rule, form: Form, nothing_known: Entri
       grounds_match_truth(rule.violation, nothing_known, name)
     }
 
-    prove every other: Entries { truth_of(rule.violation, other) is :yes } by {
-      grounds_are_enough(rule.violation, nothing_known, other)
+    prove every other_entries: Entries { truth_of(rule.violation, other_entries) is :yes } by {
+      grounds_are_enough(rule.violation, nothing_known, other_entries)
     }
   }
 }

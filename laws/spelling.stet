@@ -25,10 +25,10 @@ pub proof fn rewriting_an_entry_changes_no_verdict(
   spec violation = rules.rules[rule].violation
 
   // That of the rule that it gives way to, or else its own again.
-  spec first = rules.rules[rules.gives_way.get(rule) else rule].violation
+  spec other_violation = rules.rules[rules.gives_way.get(rule) else rule].violation
 
   require not compares_exactly(violation, rules.form, name)
-  require not compares_exactly(first, rules.form, name)
+  require not compares_exactly(other_violation, rules.form, name)
 
   claim rules.check(record, rejected, today).verdicts.get(rule) is some(before)
     and rules.check(rewritten, rejected, today).verdicts.get(rule) is some(after)
@@ -36,7 +36,7 @@ pub proof fn rewriting_an_entry_changes_no_verdict(
 
   if read_record(rules.form, record, rejected, today) returns Reading { entries, .. }
       and read_record(rules.form, rewritten, rejected, today) returns Reading {
-        entries: other,
+        entries: other_entries,
         ..,
       } {
     a_rewriting_is_read_alike(
@@ -46,8 +46,8 @@ pub proof fn rewriting_an_entry_changes_no_verdict(
       today,
     )
 
-    spelling_is_ignored(violation, rules.form, entries, other, name)
-    spelling_is_ignored(first, rules.form, entries, other, name)
+    spelling_is_ignored(violation, rules.form, entries, other_entries, name)
+    spelling_is_ignored(other_violation, rules.form, entries, other_entries, name)
   }
 }
 
@@ -76,15 +76,18 @@ pub proof fn an_invisible_entry_is_as_if_left_out(
   }
 
   if read_record(rules.form, record, rejected, today) returns Reading { entries, .. }
-      and read_record(rules.form, without, rejected, today) returns Reading { entries: other, .. } {
+      and read_record(rules.form, without, rejected, today) returns Reading {
+        entries: other_entries,
+        ..,
+      } {
     prove looks_empty(unicode.trim(record.get(name) else "")) and looks_empty(unicode.trim(""))
-    prove every each: Text { agree_on(each, entries, other) }
+    prove every each: Text { agree_on(each, entries, other_entries) }
     if rules.rules.has(rule) {
-      only_entries_matter(rules.rules[rule].violation, entries, other)
+      only_entries_matter(rules.rules[rule].violation, entries, other_entries)
     }
 
-    if rules.gives_way.get(rule) is some(first) {
-      only_entries_matter(rules.rules[first].violation, entries, other)
+    if rules.gives_way.get(rule) is some(other) {
+      only_entries_matter(rules.rules[other].violation, entries, other_entries)
     }
   }
 }

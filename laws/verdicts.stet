@@ -4,6 +4,7 @@
 part of fieldrules
 
 // The fields that a failure names are enough: the rule fails whatever the other fields hold.
+// Elsewhere `other` is the rule that's given way to, but this one is a label that callers may use.
 pub proof fn named_fields_are_enough(
   rules: RuleSet,
   rule: Text,
@@ -26,8 +27,8 @@ pub proof fn named_fields_are_enough(
         ..,
       } {
     known_grounds_are_enough(rules.rules[rule].violation, entries, other_entries)
-    if rules.gives_way.get(rule) is some(first) {
-      known_grounds_are_enough(rules.rules[first].violation, entries, other_entries)
+    if rules.gives_way.get(rule) is some(other_rule) {
+      known_grounds_are_enough(rules.rules[other_rule].violation, entries, other_entries)
     }
   }
 }
@@ -91,15 +92,15 @@ pub proof fn only_known_fields_are_blamed(
     spec violation = rules.rules[rule].violation
 
     // That of the rule that it gives way to, or else its own again.
-    spec other = rules.rules[rules.gives_way.get(rule) else rule].violation
+    spec other_violation = rules.rules[rules.gives_way.get(rule) else rule].violation
     prove every name in fields {
       (entry_of(entries, name) is :unknown) == (report.verdicts.get(rule) is some(:undecided(_)))
     } by {
       grounds_match_truth(violation, entries, name)
-      grounds_match_truth(other, entries, name)
+      grounds_match_truth(other_violation, entries, name)
     }
 
-    unknown_has_a_ground(other, entries)
+    unknown_has_a_ground(other_violation, entries)
     unknown_has_a_ground(violation, entries)
     failure_has_a_ground(rules.rules[rule], entries)
   }

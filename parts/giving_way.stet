@@ -41,10 +41,10 @@ fn RuleSet.give_way(self, edit verdicts: Map<Text, Verdict>, entries: Entries) {
     }
 
     invariant every each: Text {
-      if @gives_way.get(each) is some(first) and not _rest.has(each) {
-        findings.has(first)
-          and usual[each].giving_way_to(findings[first]) returns _
-          and verdicts.get(each) == usual[each].giving_way_to(findings[first])
+      if @gives_way.get(each) is some(its_other) and not _rest.has(each) {
+        findings.has(its_other)
+          and usual[each].giving_way_to(findings[its_other]) returns _
+          and verdicts.get(each) == usual[each].giving_way_to(findings[its_other])
       } else {
         verdicts.get(each) == usual.get(each)
       }
