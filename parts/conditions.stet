@@ -127,8 +127,18 @@ fn Condition.evaluate(self, entries: Entries) -> Evaluation {
   }
 }
 
-// Adds the fields that give the condition its truth. If it's true or false, they're enough to
+// Returns the fields that give the condition its truth. If it's true or false, they're enough to
 // decide it. If it's unknown, they're the unknown fields that it waits for.
+fn Condition.grounds(self, evaluation: Evaluation, entries: Entries) -> List<Text> {
+  proved require is_evaluation_of(evaluation, self, entries)
+
+  claim are_grounds(result, self, entries)
+
+  var grounds = Set<Text>()
+  @add_grounds(evaluation, entries, edit grounds)
+  grounds.keys()
+}
+
 fn Condition.add_grounds(self, evaluation: Evaluation, entries: Entries, edit grounds: Set<Text>) {
   proved require is_evaluation_of(evaluation, self, entries)
 

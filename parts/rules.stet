@@ -14,7 +14,7 @@ pub type Verdict =
   | undecided(fields: List<Text>)
 
 // Whether a rule is broken, and the fields that make it so. Unlike a verdict, it has those even if
-// the rule passes.
+// the rule passes, since a rule that gives way to it then names them.
 type Finding { is_broken: Truth, grounds: List<Text> }
 
 // The condition must not be true.
@@ -147,6 +147,8 @@ fn filled_count(needed: Int, group: [Text]) -> Condition {
   condition
 }
 
+// This doesn't go through `finding`, so that a rule that passes is spared the search for its
+// fields.
 fn Rule.verdict(self, entries: Entries) -> Verdict {
   proved require can_evaluate(@violation, entries)
 
@@ -155,11 +157,11 @@ fn Rule.verdict(self, entries: Entries) -> Verdict {
   claim is_verdict_of(result, self, entries)
 
   evaluation = @violation.evaluate(entries)
-  if evaluation.truth is :no { return :passed }
-
-  var grounds = Set<Text>()
-  @violation.add_grounds(evaluation, entries, edit grounds)
-  if evaluation.truth is :yes { :failed(grounds.keys()) } else { :undecided(grounds.keys()) }
+  match evaluation.truth {
+    :no => :passed
+    :yes => :failed(@violation.grounds(evaluation, entries))
+    :unknown => :undecided(@violation.grounds(evaluation, entries))
+  }
 }
 
 fn Rule.finding(self, entries: Entries) -> Finding {
@@ -171,9 +173,7 @@ fn Rule.finding(self, entries: Entries) -> Finding {
   claim are_grounds(result.grounds, @violation, entries)
 
   evaluation = @violation.evaluate(entries)
-  var grounds = Set<Text>()
-  @violation.add_grounds(evaluation, entries, edit grounds)
-  Finding { is_broken: evaluation.truth, grounds: grounds.keys() }
+  Finding { is_broken: evaluation.truth, grounds: @violation.grounds(evaluation, entries) }
 }
 
 fn without_repeats(names: [Text]) -> List<Text> {
