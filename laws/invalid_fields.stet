@@ -68,9 +68,9 @@ pub proof fn an_invalid_entry_is_as_if_rejected(
       } {
     // The field was unknown already, so the rules see the same entries in both checks.
     prove every each: Text { entry_of(other_entries, each) == entry_of(entries, each) }
-    only_entries_matter(rules.rules[rule].violation, entries, other_entries)
+    only_entries_matter(rules.rules[rule].violation, rules.form, entries, other_entries)
     if rules.gives_way.get(rule) is some(other) {
-      only_entries_matter(rules.rules[other].violation, entries, other_entries)
+      only_entries_matter(rules.rules[other].violation, rules.form, entries, other_entries)
     }
   }
 }

@@ -59,55 +59,24 @@ proof fn known_grounds_are_enough(condition: Condition, entries: Entries, other_
   }
 }
 
-// A condition has the same truth and grounds in two records whose entries all agree.
-proof fn only_entries_matter(condition: Condition, entries: Entries, other_entries: Entries) {
-  require every name: Text { agree_on(name, entries, other_entries) }
-
-  claim truth_of(condition, other_entries) == truth_of(condition, entries)
-  claim every name: Text {
-    is_ground(condition, other_entries, name) == is_ground(condition, entries, name)
-  }
-
-  match condition {
-    :filled(_) => {}
-    :comparison(comparison) => {
-      prove every summand in comparison.summands {
-        summand.operand.entry(other_entries) == summand.operand.entry(entries)
-      }
-    }
-    :negated(inner) => only_entries_matter(inner, entries, other_entries)
-    :at_least(_, conditions) => {
-      prove every each in conditions {
-        truth_of(each, other_entries) == truth_of(each, entries) and every name: Text {
-          is_ground(each, other_entries, name) == is_ground(each, entries, name)
-        }
-      } by {
-        only_entries_matter(each, entries, other_entries)
-      }
-    }
-  }
-}
-
-// A condition has the same truth and grounds in two records that differ in how one entry is
-// written.
-proof fn spelling_is_ignored(
+// A condition has the same truth and grounds in two records whose entries agree, or differ only in
+// how they're written where that's ignored.
+proof fn only_entries_matter(
   condition: Condition,
   form: Form,
   entries: Entries,
   other_entries: Entries,
-  name: Text,
 ) {
-  require every each: Text {
-    source_of(entries, each) == source_in(form, each)
-      and source_of(other_entries, each) == source_in(form, each)
+  require every name: Text {
+    source_of(entries, name) == source_in(form, name)
+      and source_of(other_entries, name) == source_in(form, name)
   }
 
-  require every each: Text {
-    each == name or entry_of(other_entries, each) == entry_of(entries, each)
+  require every name: Text {
+    entry_of(other_entries, name) == entry_of(entries, name)
+      or (are_alike_entries(entry_of(entries, name), entry_of(other_entries, name))
+        and not compares_exactly(condition, form, name))
   }
-
-  require are_alike_entries(entry_of(entries, name), entry_of(other_entries, name))
-  require not compares_exactly(condition, form, name)
 
   claim truth_of(condition, other_entries) == truth_of(condition, entries)
   claim every ground: Text {
@@ -128,14 +97,14 @@ proof fn spelling_is_ignored(
         == has_operand(comparison.summands, entries, :unknown)
       prove is_satisfied(comparison, other_entries) == is_satisfied(comparison, entries)
     }
-    :negated(inner) => spelling_is_ignored(inner, form, entries, other_entries, name)
+    :negated(inner) => only_entries_matter(inner, form, entries, other_entries)
     :at_least(_, conditions) => {
       prove every each in conditions {
         truth_of(each, other_entries) == truth_of(each, entries) and every ground: Text {
           is_ground(each, other_entries, ground) == is_ground(each, entries, ground)
         }
       } by {
-        spelling_is_ignored(each, form, entries, other_entries, name)
+        only_entries_matter(each, form, entries, other_entries)
       }
     }
   }

@@ -46,8 +46,8 @@ pub proof fn rewriting_an_entry_changes_no_verdict(
       today,
     )
 
-    spelling_is_ignored(violation, rules.form, entries, other_entries, name)
-    spelling_is_ignored(other_violation, rules.form, entries, other_entries, name)
+    only_entries_matter(violation, rules.form, entries, other_entries)
+    only_entries_matter(other_violation, rules.form, entries, other_entries)
   }
 }
 
@@ -83,11 +83,11 @@ pub proof fn an_invisible_entry_is_as_if_left_out(
     prove looks_empty(unicode.trim(record.get(name) else "")) and looks_empty(unicode.trim(""))
     prove every each: Text { agree_on(each, entries, other_entries) }
     if rules.rules.has(rule) {
-      only_entries_matter(rules.rules[rule].violation, entries, other_entries)
+      only_entries_matter(rules.rules[rule].violation, rules.form, entries, other_entries)
     }
 
     if rules.gives_way.get(rule) is some(other) {
-      only_entries_matter(rules.rules[other].violation, entries, other_entries)
+      only_entries_matter(rules.rules[other].violation, rules.form, entries, other_entries)
     }
   }
 }
