@@ -18,13 +18,7 @@ spec fn Kind.read_spec(self, input: Str) -> Entry {
   // that it can't read, or a decimal with an exponent.
   match self {
     :text => :known(:text(input))
-    :choice(options) => if any option in options {
-      are_equivalent_once_trimmed_spec(option, input)
-    } {
-      :known(:text(entered))
-    } else {
-      :unknown
-    }
+    :choice(options) => if is_an_option(input, options) { :known(:text(entered)) } else { :unknown }
     :integer => entry_from_units(entered.to_int(), 0)
     :decimal(_) if not is_plain_number(entered) => :unknown
     :decimal(places) => entry_from_units(decimal.read_entered(entered, places), places)
@@ -33,6 +27,10 @@ spec fn Kind.read_spec(self, input: Str) -> Entry {
       entry_from_units(time.TimeOfDay.parse(entered).map(at => at.ms_since_midnight()), 3)
     :moment => entry_from_units(time.parse(entered).map(at => at.micros()), 6)
   }
+}
+
+spec fn is_an_option(input: Str, options: [Text]) -> Bool {
+  any option in options { are_equivalent_once_trimmed_spec(option, input) }
 }
 
 spec fn entry_from_units(units: Int?, places: decimal.Places) -> Entry {
