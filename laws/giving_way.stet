@@ -84,5 +84,10 @@ pub proof fn other_verdicts_are_kept(
       and RuleSet.new(fields, rules, limits, []) returns plain {
     prove identical(accepted.rules.get(rule), plain.rules.get(rule))
     prove plain.gives_way.get(rule) is none
+
+    // Chains are refused, so the other rule gets the verdict that it would on its own.
+    if gives_way.has((rule, other)) {
+      prove accepted.gives_way.get(rule) == other and accepted.gives_way.get(other) is none
+    }
   }
 }
